@@ -1,0 +1,19 @@
+# Notes
+
+## Open questions
+SPEC.md is a short brief, so these were decided here. The owner may want them otherwise.
+- **What stops a recursion?** A call is skipped when the counter is exactly 0. A counter can shrink
+  past 0 and miss that base case, so a trap can catch 3 and spare 4, and not just catch big numbers.
+- **Which routine may a player run?** Any of them, and not only the one that got the card.
+- **What does forfeiting cost?** The other player wins the round at once, whatever the points.
+- **Does the computer see your hand?** No. It knows only which numbers it hasn't seen yet.
+
+## Rules that must always hold
+1. Every run ends: it returns, overflows the stack, or reaches the stated step limit.
+2. The depth that the computer predicts for a run is the depth that the run's trace shows.
+3. An overflow shows the exact chain of calls that caused it.
+4. A turn inserts one card and spends one number, both from my own hand. A move that's refused
+   costs me nothing.
+5. Whoever overflows or runs too long loses the round. Otherwise, more points win it.
+6. The computer plays fair: it doesn't look at my hand, and it follows the rules that I do.
+7. The computer never topples the stack when it has a safe move.
