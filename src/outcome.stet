@@ -1,0 +1,23 @@
+// The limits on a run, and what a run comes to.
+
+pub const stack_limit = 6
+pub const step_limit = 30
+pub const highest_number = 9
+
+// A number card, which is the counter that a run starts with.
+pub type Number = Int where 1 <= it <= highest_number
+
+pub type Ending = returned | overflowed | out_of_steps
+
+pub data Outcome {
+  ending: Ending,
+  depth: Int,   // The most frames that were on the stack at once.
+  steps: Int,   // The cards that were carried out, with any call that was skipped or overflowed.
+  scored: Int,  // How many of those were score cards.
+}
+
+pub fn Outcome.topples(self) -> Bool { @ending != :returned }
+
+pub fn Outcome.points(self) -> Int {
+  if @topples() { 0 } else { @depth + @scored }
+}
