@@ -1,0 +1,111 @@
+// What a run means, written for proofs only. The machine and the chart are each proved to follow
+// this, and so they agree with each other.
+import ./outcome { Ending, Outcome, stack_limit, step_limit }
+import ./program { Program, Routine }
+
+// An Outcome whose numbers have no limits.
+pub spec data Course { ending: Ending, depth: Int, steps: Int, scored: Int }
+
+pub spec fn course_of(outcome: Outcome) -> Course {
+  Course {
+    ending: outcome.ending,
+    depth: outcome.depth,
+    steps: outcome.steps,
+    scored: outcome.scored,
+  }
+}
+
+pub spec fn whole_run(program: Program, routine: Routine, number: Int) -> Course {
+  from_line(program, routine, 0, number, stack_limit, step_limit)
+}
+
+// The course of a routine from one of its lines on, with `room` frames for it and its calls, and
+// `budget` steps left. Its depth counts from the routine's own frame.
+pub spec fn from_line(
+  program: Program,
+  routine: Routine,
+  line: Int,
+  counter: Int,
+  room: Int,
+  budget: Int,
+) -> Course {
+  decreases max(budget, 0)
+  claim 0 <= result.scored <= result.steps <= max(budget, 0)
+  claim 1 <= result.depth <= max(room, 1)
+  claim if result.ending == :out_of_steps { result.steps == max(budget, 0) }
+  claim if result.ending == :overflowed { result.depth == max(room, 1) }
+
+  card = program.cards(routine).get(line) else return flat(:returned, 0, 0)
+  if budget <= 0 { return flat(:out_of_steps, 0, 0) }
+
+  first = match card {
+    :score => flat(:returned, 1, 1)
+    :shrink(_) => flat(:returned, 1, 0)
+    :call(_) if counter == 0 => flat(:returned, 1, 0)
+    :call(_) if room <= 1 => flat(:overflowed, 1, 0)
+    :call(callee) => called(from_line(program, callee, 0, counter, room - 1, budget - 1))
+  }
+
+  left = if card is :shrink(amount) { counter - amount } else { counter }
+  followed_by(first, from_line(program, routine, line + 1, left, room, budget - first.steps))
+}
+
+// A course that stays in one frame.
+pub spec fn flat(ending: Ending, steps: Int, scored: Int) -> Course {
+  Course { ending, depth: 1, steps, scored }
+}
+
+// A callee's course as its caller sees it: one frame deeper, and one step longer for the call card.
+pub spec fn called(callee: Course) -> Course {
+  Course { ..callee, depth: callee.depth + 1, steps: callee.steps + 1 }
+}
+
+// Nothing follows a course that topples.
+pub spec fn followed_by(first: Course, second: Course) -> Course {
+  if first.ending != :returned { return first }
+  Course {
+    ending: second.ending,
+    depth: max(first.depth, second.depth),
+    steps: first.steps + second.steps,
+    scored: first.scored + second.scored,
+  }
+}
+
+// A course that wasn't cut short is the same under any other budget that covers it. This is why the
+// chart may reuse an answer.
+pub proof fn spare_steps_change_nothing(
+  program: Program,
+  routine: Routine,
+  line: Int,
+  counter: Int,
+  room: Int,
+  budget: Int,
+  other: Int,
+) {
+  require from_line(program, routine, line, counter, room, budget).ending != :out_of_steps
+  require from_line(program, routine, line, counter, room, budget).steps <= other
+  decreases max(budget, 0)
+  claim from_line(program, routine, line, counter, room, other)
+    == from_line(program, routine, line, counter, room, budget)
+
+  card = program.cards(routine).get(line) else return
+  if card is :call(callee) and counter != 0 {
+    if room <= 1 { return }
+    spare_steps_change_nothing(program, callee, 0, counter, room - 1, budget - 1, other - 1)
+    first = called(from_line(program, callee, 0, counter, room - 1, budget - 1))
+    if first.ending != :returned { return }
+    spent = first.steps
+    spare_steps_change_nothing(
+      program,
+      routine,
+      line + 1,
+      counter,
+      room,
+      budget - spent,
+      other - spent,
+    )
+  } else {
+    left = if card is :shrink(amount) { counter - amount } else { counter }
+    spare_steps_change_nothing(program, routine, line + 1, left, room, budget - 1, other - 1)
+  }
+}
