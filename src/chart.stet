@@ -1,5 +1,6 @@
 // The computer's predictions. It never runs the machine: it works out what each call comes to from
 // the calls that it makes, and remembers each answer for the next call that needs it.
+import ./machine
 import ./meaning { Course, course_of, followed_by, from_line, whole_run }
 import ./outcome { Number, Outcome, highest_number, stack_limit, step_limit }
 import ./program { Program, Routine }
@@ -41,6 +42,14 @@ pub fn Chart.predict(self, routine: Routine, number: Number) -> Outcome {
   claim course_of(result) == whole_run(@program, routine, number)
 
   @outcomes.get((routine, number)) else panic("a chart has every routine and number")
+}
+
+// A prediction is exactly what the run comes to, and its depth is the greatest in the run's trace.
+pub proof fn predictions_come_true(chart: Chart, routine: Routine, number: Number) {
+  claim if chart.predict(routine, number) returns predicted {
+    predicted == machine.run(chart.program, routine, number).outcome
+      and predicted.depth == machine.deepest(machine.run(chart.program, routine, number).trace)
+  }
 }
 
 // An answer that the step limit cut short depends on the budget, so it's never kept, and one that's

@@ -1,4 +1,5 @@
 // Runs a routine one card at a time, on a real stack, and records each step.
+import ./meaning { Course, course_of, flat, followed_by, from_line, whole_run }
 import ./outcome { Ending, Number, Outcome, stack_limit, step_limit }
 import ./program { Card, Place, Program, Routine }
 
@@ -12,10 +13,32 @@ pub data Step { place: Place, card: Card, counter: Int, depth: Int }
 pub data Run { outcome: Outcome, trace: List<Step>, stack: List<Frame> }
 
 pub fn run(program: Program, routine: Routine, number: Number) -> Run {
+  // Every run ends in one of the three ways, and only reports a limit that it really reached.
+  claim terminates
+  claim never panics
+  claim result.trace.size == result.outcome.steps <= step_limit
+  claim if result.outcome.ending == :returned { result.stack.is_empty() }
+  claim if result.outcome.ending == :overflowed { result.stack.size == stack_limit }
+  claim if result.outcome.ending == :out_of_steps { result.trace.size == step_limit }
+
+  claim course_of(result.outcome) == whole_run(program, routine, number)
+  claim result.outcome.depth == deepest(result.trace) <= stack_limit
+
   var stack: List<Frame> = [Frame.new(routine, number)]
   var trace = List<Step>()
   var outcome = Outcome { ending: :returned, depth: 1, steps: 0, scored: 0 }
   while outcome.ending == :returned and stack.size > 0 {
+    decreases (
+      if outcome.ending == :returned { 1 } else { 0 },
+      step_limit - outcome.steps,
+      stack.size,
+    )
+    invariant is_in_bounds(program, stack, outcome)
+    invariant trace.size == outcome.steps and outcome.depth == deepest(trace)
+    invariant if outcome.ending == :overflowed { stack.size == stack_limit }
+    invariant if outcome.ending == :out_of_steps { outcome.steps == step_limit }
+    invariant in_the_end(program, stack, outcome) == whole_run(program, routine, number)
+
     top = stack[stack.size - 1]
     if top.done == program.cards(top.routine).size {
       _ = stack.pop()
@@ -35,6 +58,15 @@ fn Frame.new(routine: Routine, argument: Int) -> Frame {
 
 // Carries out the next card of the innermost call.
 fn take_step(program: Program, edit stack: List<Frame>, edit outcome: Outcome) -> Step {
+  proved require is_in_bounds(program, stack, outcome) and stack.size > 0
+  proved require stack[stack.size - 1].done < program.cards(stack[stack.size - 1].routine).size
+  proved require outcome.ending == :returned and outcome.steps < step_limit
+  claim is_in_bounds(program, stack, outcome)
+  claim outcome.steps == old outcome.steps + 1
+    and outcome.depth == max(old outcome.depth, result.depth)
+  claim outcome.ending == :returned or (outcome.ending == :overflowed and stack.size == stack_limit)
+  claim in_the_end(program, stack, outcome) == in_the_end(program, old stack, old outcome)
+
   top = stack.size - 1
   place = Place { routine: stack[top].routine, line: stack[top].done }
   card = program.cards(place.routine)[place.line]
@@ -50,4 +82,33 @@ fn take_step(program: Program, edit stack: List<Frame>, edit outcome: Outcome) -
 
   outcome.depth = max(outcome.depth, stack.size)
   Step { place, card, counter: stack[top].counter, depth: stack.size }
+}
+
+// The greatest depth that a trace shows. A run has one frame before its first step.
+pub spec fn deepest(trace: [Step]) -> Int {
+  last = trace.last() else return 1
+  max(deepest(trace[..trace.size - 1]), last.depth)
+}
+
+spec fn is_in_bounds(program: Program, stack: [Frame], outcome: Outcome) -> Bool {
+  0 <= outcome.scored <= outcome.steps <= step_limit
+    and max(stack.size, 1) <= outcome.depth <= stack_limit
+    and every frame in stack {
+      frame.done <= program.cards(frame.routine).size and frame.counter >= -2 * outcome.steps
+    }
+}
+
+// What the run will come to: what it has done so far, and then what its frames have left to do.
+spec fn in_the_end(program: Program, stack: [Frame], so_far: Outcome) -> Course {
+  followed_by(course_of(so_far), unwind(program, stack, step_limit - so_far.steps))
+}
+
+spec fn unwind(program: Program, stack: [Frame], budget: Int) -> Course {
+  top = stack.last() else return flat(:returned, 0, 0)
+  below = stack[..stack.size - 1]
+  own = from_line(program, top.routine, top.done, top.counter, stack_limit - below.size, budget)
+  followed_by(
+    Course { ..own, depth: below.size + own.depth },
+    unwind(program, below, budget - own.steps),
+  )
 }
