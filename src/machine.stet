@@ -18,11 +18,17 @@ pub fn run(program: Program, routine: Routine, number: Number) -> Run {
   claim never panics
   claim result.trace.size == result.outcome.steps <= step_limit
   claim if result.outcome.ending == :returned { result.stack.is_empty() }
-  claim if result.outcome.ending == :overflowed { result.stack.size == stack_limit }
   claim if result.outcome.ending == :out_of_steps { result.trace.size == step_limit }
 
   claim course_of(result.outcome) == whole_run(program, routine, number)
   claim result.outcome.depth == deepest(result.trace) <= stack_limit
+
+  // After an overflow, the stack leads from the starting call to one that had no room.
+  claim if result.outcome.ending == :overflowed {
+    starts_with(result.stack, routine, number)
+      and is_chain(program, result.stack)
+      and is_overflowing(program, result.stack)
+  }
 
   var stack: List<Frame> = [Frame.new(routine, number)]
   var trace = List<Step>()
@@ -35,7 +41,8 @@ pub fn run(program: Program, routine: Routine, number: Number) -> Run {
     )
     invariant is_in_bounds(program, stack, outcome)
     invariant trace.size == outcome.steps and outcome.depth == deepest(trace)
-    invariant if outcome.ending == :overflowed { stack.size == stack_limit }
+    invariant starts_with(stack, routine, number) and is_chain(program, stack)
+    invariant if outcome.ending == :overflowed { is_overflowing(program, stack) }
     invariant if outcome.ending == :out_of_steps { outcome.steps == step_limit }
     invariant in_the_end(program, stack, outcome) == whole_run(program, routine, number)
 
@@ -61,10 +68,14 @@ fn take_step(program: Program, edit stack: List<Frame>, edit outcome: Outcome) -
   proved require is_in_bounds(program, stack, outcome) and stack.size > 0
   proved require stack[stack.size - 1].done < program.cards(stack[stack.size - 1].routine).size
   proved require outcome.ending == :returned and outcome.steps < step_limit
+  proved require is_chain(program, stack)
+  claim is_chain(program, stack)
+    and starts_with(stack, (old stack)[0].routine, (old stack)[0].argument)
   claim is_in_bounds(program, stack, outcome)
   claim outcome.steps == old outcome.steps + 1
     and outcome.depth == max(old outcome.depth, result.depth)
-  claim outcome.ending == :returned or (outcome.ending == :overflowed and stack.size == stack_limit)
+  claim outcome.ending == :returned
+    or (outcome.ending == :overflowed and is_overflowing(program, stack))
   claim in_the_end(program, stack, outcome) == in_the_end(program, old stack, old outcome)
 
   top = stack.size - 1
@@ -88,6 +99,39 @@ fn take_step(program: Program, edit stack: List<Frame>, edit outcome: Outcome) -
 pub spec fn deepest(trace: [Step]) -> Int {
   last = trace.last() else return 1
   max(deepest(trace[..trace.size - 1]), last.depth)
+}
+
+spec fn starts_with(stack: [Frame], routine: Routine, number: Int) -> Bool {
+  stack.size == 0 or (stack[0].routine == routine and stack[0].argument == number)
+}
+
+// Each counter is what its routine's cards have left of the argument, and each frame was called by
+// the card that the frame below it has just done, with that frame's counter.
+spec fn is_chain(program: Program, stack: [Frame]) -> Bool {
+  (every frame in stack {
+    frame.counter == frame.argument - shrinkage(program.cards(frame.routine), frame.done)
+  })
+    and every i in 1..stack.size {
+      callee_of(program, stack[i - 1]) == stack[i].routine
+        and stack[i].argument == stack[i - 1].counter
+    }
+}
+
+spec fn is_overflowing(program: Program, stack: [Frame]) -> Bool {
+  stack.size == stack_limit and callee_of(program, stack[stack_limit - 1]) is not none
+}
+
+// The routine that a frame's latest card calls, unless that's no call or was skipped.
+spec fn callee_of(program: Program, frame: Frame) -> Routine? {
+  :call(callee) = try program.cards(frame.routine).get(frame.done - 1) else return none
+  if frame.counter == 0 { none } else { callee }
+}
+
+// How much the first `count` cards take off a counter.
+spec fn shrinkage(cards: [Card], count: Int) -> Int {
+  if count <= 0 { return 0 }
+  shrinkage(cards, count - 1)
+    + if cards.get(count - 1) is some(:shrink(amount)) { amount } else { 0 }
 }
 
 spec fn is_in_bounds(program: Program, stack: [Frame], outcome: Outcome) -> Bool {

@@ -53,3 +53,45 @@ test "when both limits are near, the first to be broken ends the run" {
   expect run(program_of(List.filled(5, Card.score) + [:call(:a)]), :a, 1).outcome
     == Outcome { ending: :out_of_steps, depth: 6, steps: 30, scored: 25 }
 }
+
+// A plain version of a run, by recursion. It returns the chain from this call down to the overflow,
+// or none if there's no overflow below it within the steps that are left.
+fn plain_chain(
+  program: Program,
+  routine: Routine,
+  argument: Int,
+  depth: Int,
+  edit steps_left: Int,
+) -> Text? {
+  var counter = argument
+  for line, card in program.cards(routine) {
+    if steps_left == 0 { return none }
+    steps_left -= 1
+    if card is :shrink(amount) { counter -= amount }
+    if card is :call(callee) and counter != 0 {
+      link = "{routine}({argument}):{line + 1}"
+      if depth == 6 { return link }
+      if plain_chain(program, callee, counter, depth + 1, edit steps_left) is some(rest) {
+        return "{link} {rest}"
+      }
+    }
+  }
+
+  none
+}
+
+test "an overflow's chain is the first that a plain recursion meets" (
+  a: List<Card>,
+  b: List<Card>,
+  c: List<Card>,
+  number: Number,
+) {
+  program = program_of(a, b, c)
+  for routine in Routine.all {
+    result = run(program, routine, number)
+    var steps_left = 30
+    expected = plain_chain(program, routine, number, 1, edit steps_left)
+    expect (result.outcome.ending == :overflowed) == (expected is not none)
+    if expected is some(links) { expect chain(result) == links }
+  }
+}
