@@ -52,7 +52,7 @@ pub fn Program.with_card(self, card: Card, place: Place) -> Program {
     other == place.routine or result.cards(other) == @cards(other)
   }
 
-  var routines = @routines
+  var routines = copy @routines
   routines[Int(place.routine)].insert(place.line, card)
   Program { routines }
 }

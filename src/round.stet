@@ -1,0 +1,149 @@
+// One round of the duel: the deal, the turns and who wins.
+import random { Rng }
+import ./machine { Run }
+import ./outcome { Number, Outcome, highest_number }
+import ./program { Card, Place, Program, Routine }
+
+pub const cards_each = 5
+pub const turns_each = 4  // A player is dealt one number for each turn.
+
+pub const deck: List<Card> = List.filled(4, Card.score)
+  + List.filled(4, Card.shrink(1))
+  + List.filled(3, Card.shrink(2))
+  + Routine.all.flat_map(routine => List.filled(3, Card.call(routine)))
+
+pub const all_numbers: List<Number> = List.filled_by(highest_number, index => Number(index + 1))
+
+pub type Player = human | computer
+
+pub fn Player.other(self) -> Player {
+  if self == :human { :computer } else { :human }
+}
+
+pub data Hand { cards: List<Card>, numbers: List<Number> }
+
+// Inserts `card` at `place`, and then runs `routine` with `number`.
+pub data Move { card: Card, place: Place, routine: Routine, number: Number }
+
+pub data Turn { player: Player, move: Move, outcome: Outcome }
+
+pub type Refusal = round_is_over | no_such_card(Card) | no_such_place(Place) | no_such_number(Int)
+
+// All that one player may know. The other player's numbers are among `unseen`.
+pub data View { program: Program, hand: Hand, unseen: List<Number>, is_last_turn: Bool }
+
+pub type Round {
+  pub readonly program: Program,
+  pub readonly first: Player,
+  pub readonly turns: List<Turn>,
+  hands: [Hand; 2],
+}
+
+pub fn Round.deal(first: Player, edit rng: Rng) -> Round {
+  var cards = copy deck, numbers = copy all_numbers
+  rng.shuffle(edit cards)
+  rng.shuffle(edit numbers)
+  hands = [Hand.dealt(cards, numbers, 0), Hand.dealt(cards, numbers, 1)]
+  Round { program: Program.starter(), first, turns: [], hands }
+}
+
+fn Hand.dealt(cards: [Card], numbers: [Number], seat: Int) -> Hand {
+  Hand {
+    cards: cards[seat * cards_each..(seat + 1) * cards_each].sorted_by(card => "{card}"),
+    numbers: numbers[seat * turns_each..(seat + 1) * turns_each].sorted(),
+  }
+}
+
+pub fn Round.hand(self, player: Player) -> read Hand { @hands[Int(player)] }
+
+pub fn Round.view(self, player: Player) -> View {
+  hand = @hand(player)
+  unseen = all_numbers.filter(number => {
+    not hand.numbers.has(number) and not @turns.any(turn => turn.move.number == number)
+  })
+
+  View { program: @program, hand, unseen, is_last_turn: @turns.size == 2 * turns_each - 1 }
+}
+
+// A view gives away nothing about the other player's hand.
+pub proof fn hands_are_secret(one: Round, another: Round, player: Player) {
+  require one.program == another.program and one.turns == another.turns
+  require one.hand(player) == another.hand(player)
+  claim one.view(player) == another.view(player)
+}
+
+pub fn Round.to_move(self) -> Player {
+  if @turns.last() is some(turn) { turn.player.other() } else { @first }
+}
+
+pub fn Round.points(self, player: Player) -> Int {
+  @turns.filter(turn => turn.player == player).sum(turn => turn.outcome.points())
+}
+
+pub fn Round.toppler(self) -> Player? { @turns.first_where(turn => turn.outcome.topples())?.player }
+
+// Returns none while the round goes on. A tie goes to the first player, whose runs came earlier and
+// so had fewer cards to score with.
+pub fn Round.winner(self) -> Player? {
+  claim (result is none)
+    == (@turns.size < 2 * turns_each and @turns.all(turn => turn.outcome.ending == :returned))
+  claim if @toppler() is some(loser) { result is some(player) and player != loser }
+  claim if @toppler() is none and result is some(player) {
+    @points(player) >= @points(player.other())
+  }
+
+  if @toppler() is some(loser) { return loser.other() }
+  if @turns.size < 2 * turns_each { return none }
+  if @points(@first) >= @points(@first.other()) { @first } else { @first.other() }
+}
+
+pub fn View.check_insertion(self, card: Card, place: Place) {
+  if not @hand.cards.has(card) { fail Refusal.no_such_card(card) }
+  if not @program.has_place(place) { fail Refusal.no_such_place(place) }
+}
+
+pub fn View.check_number(self, number: Int) -> Number {
+  @hand.numbers.first_where(held => held == number) else fail Refusal.no_such_number(number)
+}
+
+pub spec fn is_legal(program: Program, hand: Hand, move: Move) -> Bool {
+  hand.cards.has(move.card) and program.has_place(move.place) and hand.numbers.has(move.number)
+}
+
+// Makes a move for whoever's turn it is. Both players' moves come through here.
+pub fn Round.play(edit self, move: Move) -> Run {
+  spec mover = (old self).to_move()
+  claim succeeds
+    == ((old self).winner() is none and is_legal(old @program, (old self).hand(mover), move))
+  claim if fails { self == old self }
+  claim if succeeds {
+    @program == (old @program).with_card(move.card, move.place)
+      and result.outcome == machine.run(@program, move.routine, move.number).outcome
+      and @turns == old @turns + [Turn { player: mover, move, outcome: result.outcome }]
+  }
+
+  // The mover pays that card and that number, and nothing else leaves either hand.
+  claim if succeeds {
+    is_permutation(@hand(mover).cards + [move.card], (old self).hand(mover).cards)
+      and is_permutation(@hand(mover).numbers + [move.number], (old self).hand(mover).numbers)
+      and @hand(mover.other()) == (old self).hand(mover.other())
+  }
+
+  if @winner() is not none { fail Refusal.round_is_over }
+  player = @to_move()
+  view = @view(player)
+  view.check_insertion(move.card, move.place)
+  _ = view.check_number(move.number)
+
+  edit hand = @hands[Int(player)]
+  spend(edit hand.cards, move.card)
+  spend(edit hand.numbers, move.number)
+  @program = @program.with_card(move.card, move.place)
+  run = machine.run(@program, move.routine, move.number)
+  @turns.push(Turn { player, move, outcome: run.outcome })
+  run
+}
+
+fn spend<T: Equal>(edit held: List<T>, item: T) {
+  _ = held.remove(held.find(item) else panic("the move was checked"))
+}

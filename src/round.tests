@@ -1,0 +1,65 @@
+import ./samples { by_twos }
+
+// The human goes first, and each player holds five score cards.
+fn round_of(program: Program, human: [Number], computer: [Number]) -> Round {
+  cards = List.filled(5, Card.score)
+  hands = [Hand { cards, numbers: copy human }, Hand { cards, numbers: copy computer }]
+  Round { program, first: :human, turns: [], hands }
+}
+
+// Puts a score card where no run in these tests reaches it, and runs A.
+fn run_a(number: Number) -> Move {
+  Move { card: :score, place: Place { routine: :c, line: 0 }, routine: :a, number }
+}
+
+test "each player is dealt five cards of the deck and four numbers that nobody else has" (
+  seed: u64,
+) {
+  var rng = random.new(seed)
+  round = Round.deal(:human, edit rng)
+  for hand in round.hands { expect hand.cards.size == 5 and hand.numbers.size == 4 }
+  expect Set.of(round.hands[0].numbers + round.hands[1].numbers).size == 8
+  dealt = round.hands[0].cards + round.hands[1].cards
+  for card in dealt {
+    expect dealt.count(each => each == card) <= deck.count(each => each == card)
+  }
+}
+
+test "a turn spends one card and one number, and passes to the other player" {
+  var round = round_of(by_twos(), [2, 4, 6, 8], [1, 3, 5, 7])
+  _ = round.play(run_a(6))
+  expect round.hand(:human) == Hand { cards: List.filled(4, Card.score), numbers: [2, 4, 8] }
+  expect round.points(:human) == 3 and round.points(:computer) == 0
+  expect round.to_move() == :computer and round.winner() is none
+  expect round.view(:computer).unseen == [2, 4, 8, 9]
+}
+
+test "a move needs a card, a place and a number that are there" {
+  var round = round_of(by_twos(), [2, 4, 6, 8], [1, 3, 5, 7])
+  expect round.play(Move { ..run_a(2), card: :call(:a) }) fails :no_such_card(_)
+  expect round.play(Move {
+    ..run_a(2),
+    place: Place { routine: :a, line: 3 },
+  }) fails :no_such_place(_)
+
+  expect round.play(run_a(3)) fails :no_such_number(3)
+  expect round == round_of(by_twos(), [2, 4, 6, 8], [1, 3, 5, 7])
+}
+
+test "toppling loses the round, however far ahead the player was" {
+  var round = round_of(by_twos(), [1, 4, 6, 8], [2, 3, 5, 7])
+  for number in [8, 2, 1] { _ = round.play(run_a(number)) }
+  expect round.points(:human) > round.points(:computer)
+  expect round.toppler() == :human and round.winner() == :computer
+  expect round.play(run_a(3)) fails :round_is_over
+}
+
+test "with no topple, more points win, and a tie goes to the first player" {
+  (last, winner) =
+    each((Number(2), Player.human), (Number(4), Player.human), (Number(6), Player.computer))
+  var round = round_of(by_twos(), [2, 2, 2, 4], [2, 2, 2, last])
+  for number in [2, 2, 2, 2, 2, 2, 4] { _ = round.play(run_a(number)) }
+  expect round.winner() is none and round.view(:computer).is_last_turn
+  _ = round.play(run_a(last))
+  expect round.winner() == winner
+}
