@@ -1,0 +1,67 @@
+// The computer's choice of move. It gets only a View, so it can't look at the other hand.
+import ./chart { Chart }
+import ./outcome { Number, Outcome }
+import ./program { Card, Place, Routine }
+import ./round { Move, View }
+
+// A move, what its run will come to, and how good the computer thinks it is.
+pub data Plan { move: Move, predicted: Outcome, worth: Int }
+
+// Worth is counted in hundredths of a point.
+const point = 100
+
+// How bad it is to hold a number on which this many routines topple. A number with no safe routine
+// is far worse than the rest, since its holder has to find a card that mends the program.
+table danger(toppling_routines: Int) -> Int {
+  0    => 0
+  1    => 3 * point
+  2    => 6 * point
+  else => 18 * point
+}
+
+// Picks the move that's worth most, and a safe one if there is any.
+pub fn choose(view: View) -> Plan {
+  var plans = List<Plan>()
+  for card in view.hand.cards {
+    for routine in Routine.all {
+      for line in 0..=view.program.cards(routine).size {
+        plans.append(plans_after(view, card, Place { routine, line }))
+      }
+    }
+  }
+
+  plans.max_by(plan => (not plan.predicted.topples(), plan.worth))
+    else panic("a player whose turn it is has a card and a number")
+}
+
+// Lists each run that could follow one insertion.
+fn plans_after(view: View, card: Card, place: Place) -> List<Plan> {
+  chart = Chart.of(view.program.with_card(card, place))
+  var plans = List<Plan>()
+  for number in view.hand.numbers {
+    trap = trap_worth(view, chart, number)
+    for routine in Routine.all {
+      predicted = chart.predict(routine, number)
+      move = Move { card, place, routine, number }
+      plans.push(Plan { move, predicted, worth: predicted.points() * point + trap })
+    }
+  }
+
+  plans
+}
+
+// A good trap topples the numbers that the other player may hold, and suits the ones that are kept.
+fn trap_worth(view: View, chart: Chart, spent: Number) -> Int {
+  if view.is_last_turn { return 0 }
+  kept = view.hand.numbers.filter(number => number != spent)
+  average_danger(chart, view.unseen) - average_danger(chart, kept)
+}
+
+fn average_danger(chart: Chart, numbers: [Number]) -> Int {
+  if numbers.is_empty() { return 0 }
+  total = numbers.sum(number => {
+    danger(Routine.all.count(routine => chart.predict(routine, number).topples()))
+  })
+
+  total / numbers.size
+}
