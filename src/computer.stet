@@ -1,8 +1,9 @@
 // The computer's choice of move. It gets only a View, so it can't look at the other hand.
 import ./chart { Chart }
+import ./meaning { whole_run }
 import ./outcome { Number, Outcome }
 import ./program { Card, Place, Routine }
-import ./round { Move, View }
+import ./round { Move, View, is_legal }
 
 // A move, what its run will come to, and how good the computer thinks it is.
 pub data Plan { move: Move, predicted: Outcome, worth: Int }
@@ -21,21 +22,56 @@ table danger(toppling_routines: Int) -> Int {
 
 // Picks the move that's worth most, and a safe one if there is any.
 pub fn choose(view: View) -> Plan {
-  var plans = List<Plan>()
-  for card in view.hand.cards {
-    for routine in Routine.all {
-      for line in 0..=view.program.cards(routine).size {
-        plans.append(plans_after(view, card, Place { routine, line }))
-      }
+  claim is_honest(view, result)
+  claim every move: Move {
+    if is_legal(view.program, view.hand, move) and is_safe(view, move) {
+      is_safe(view, result.move)
     }
   }
 
-  plans.max_by(plan => (not plan.predicted.topples(), plan.worth))
+  plans = all_plans(view)
+  best = plans.max_by(plan => (not plan.predicted.topples(), plan.worth))
     else panic("a player whose turn it is has a card and a number")
+  prove every plan in plans {
+    if is_safe(view, plan.move) { is_safe(view, best.move) }
+  }
+
+  best
+}
+
+fn all_plans(view: View) -> List<Plan> {
+  claim every plan in result { is_honest(view, plan) }
+  claim every move: Move {
+    if is_legal(view.program, view.hand, move) {
+      any plan in result { plan.move == move }
+    }
+  }
+
+  view.hand.cards.flat_map(card => plans_with(view, card))
+}
+
+fn plans_with(view: View, card: Card) -> List<Plan> {
+  require view.hand.cards.has(card)
+  claim every plan in result { is_honest(view, plan) }
+  claim every move: Move {
+    if move.card == card and is_legal(view.program, view.hand, move) {
+      any plan in result { plan.move == move }
+    }
+  }
+
+  view.program.places().flat_map(place => plans_after(view, card, place))
 }
 
 // Lists each run that could follow one insertion.
 fn plans_after(view: View, card: Card, place: Place) -> List<Plan> {
+  require view.hand.cards.has(card) and view.program.has_place(place)
+  claim every plan in result { is_honest(view, plan) }
+  claim every move: Move {
+    if move.card == card and move.place == place and view.hand.numbers.has(move.number) {
+      any plan in result { plan.move == move }
+    }
+  }
+
   chart = Chart.of(view.program.with_card(card, place))
   var plans = List<Plan>()
   for number in view.hand.numbers {
@@ -64,4 +100,15 @@ fn average_danger(chart: Chart, numbers: [Number]) -> Int {
   })
 
   total / numbers.size
+}
+
+spec fn is_safe(view: View, move: Move) -> Bool {
+  whole_run(view.program.with_card(move.card, move.place), move.routine, move.number).ending
+    == :returned
+}
+
+// The plan's move is legal, and its prediction says rightly whether it topples.
+spec fn is_honest(view: View, plan: Plan) -> Bool {
+  is_legal(view.program, view.hand, plan.move)
+    and (plan.predicted.ending == :returned) == is_safe(view, plan.move)
 }

@@ -42,6 +42,25 @@ pub fn Program.cards(self, routine: Routine) -> [Card] { @routines[Int(routine)]
 // A card can go above any card of a routine, or at its end.
 pub fn Program.has_place(self, place: Place) -> Bool { place.line <= @cards(place.routine).size }
 
+pub fn Program.places(self) -> List<Place> {
+  claim every place: Place { result.has(place) == @has_place(place) }
+
+  Routine.all.flat_map(routine => @places_in(routine))
+}
+
+fn Program.places_in(self, routine: Routine) -> List<Place> {
+  claim every place: Place {
+    result.has(place) == (place.routine == routine and @has_place(place))
+  }
+
+  places = List.filled_by(@cards(routine).size + 1, line => Place { routine, line })
+  prove every place: Place {
+    if place.routine == routine and @has_place(place) { places[place.line] == place }
+  }
+
+  places
+}
+
 pub fn Program.with_card(self, card: Card, place: Place) -> Program {
   require @has_place(place)
 
