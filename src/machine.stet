@@ -6,8 +6,10 @@ import ./program { Card, Place, Program, Routine }
 // A call that hasn't returned. Its counter began as `argument`, and it has done `done` cards.
 pub data Frame { routine: Routine, argument: Int, counter: Int, done: Size }
 
+pub type Effect = scored | shrank | skipped | entered(Routine) | no_room(Routine)
+
 // A card that was carried out, with its frame's counter and the stack's depth just afterward.
-pub data Step { place: Place, card: Card, counter: Int, depth: Int }
+pub data Step { place: Place, card: Card, effect: Effect, counter: Int, depth: Int }
 
 // `stack` is as the run left it, outermost call first. After an overflow it's the chain of calls.
 pub data Run { outcome: Outcome, trace: List<Step>, stack: List<Frame> }
@@ -83,16 +85,28 @@ fn take_step(program: Program, edit stack: List<Frame>, edit outcome: Outcome) -
   card = program.cards(place.routine)[place.line]
   stack[top].done += 1
   outcome.steps += 1
-  match card {
-    :score => outcome.scored += 1
-    :shrink(amount) => stack[top].counter -= amount
-    :call(_) if stack[top].counter == 0 => {}
-    :call(_) if stack.size == stack_limit => outcome.ending = :overflowed
-    :call(callee) => stack.push(Frame.new(callee, stack[top].counter))
+  effect: Effect = match card {
+    :score => {
+      outcome.scored += 1
+      :scored
+    }
+    :shrink(amount) => {
+      stack[top].counter -= amount
+      :shrank
+    }
+    :call(_) if stack[top].counter == 0 => :skipped
+    :call(callee) if stack.size == stack_limit => {
+      outcome.ending = :overflowed
+      :no_room(callee)
+    }
+    :call(callee) => {
+      stack.push(Frame.new(callee, stack[top].counter))
+      :entered(callee)
+    }
   }
 
   outcome.depth = max(outcome.depth, stack.size)
-  Step { place, card, counter: stack[top].counter, depth: stack.size }
+  Step { place, card, effect, counter: stack[top].counter, depth: stack.size }
 }
 
 // The greatest depth that a trace shows. A run has one frame before its first step.

@@ -1,3 +1,11 @@
+import ./outcome { Number }
+import ./program { Card }
+import ./samples { doubling, program_of }
+
+fn report(program: Program, routine: Routine, number: Number) -> Text {
+  run_report(program, machine.run(program, routine, number))
+}
+
 test "routines of different lengths are listed side by side" {
   expect listing(Program.starter().with_card(:call(:a), Place { routine: :b, line: 1 })) == """
       A(n):             B(n):             C(n):
@@ -6,4 +14,56 @@ test "routines of different lengths are listed side by side" {
       A3  .             B3  call C        C3  .
                         B4  .
     """
+}
+
+test "a trace shows each card in its frame" {
+  expect report(program_of([:shrink(1), :call(:a), :score]), :a, 2) == """
+      step  stack
+         1  #.....  A1 shrink 1: n = 1
+         2  ##....  A2 call A: enters A(1)
+         3  ##....  | A1 shrink 1: n = 0
+         4  ##....  | A2 call A: skipped, as n = 0
+         5  ##....  | A3 score: +1
+         6  #.....  A3 score: +1
+    Returned: depth 2 + 2 scored = 4 points.
+    """
+}
+
+test "an overflow shows its chain, without the calls that returned" {
+  program = program_of([:call(:c), :shrink(2), :call(:b)], [:call(:a)], [])
+  expect report(program, :b, 3) == """
+      step  stack
+         1  ##....  B1 call A: enters A(3)
+         2  ###...  | A1 call C: enters C(3)
+         3  ##....  | A2 shrink 2: n = 1
+         4  ###...  | A3 call B: enters B(1)
+         5  ####..  | | B1 call A: enters A(1)
+         6  #####.  | | | A1 call C: enters C(1)
+         7  ####..  | | | A2 shrink 2: n = -1
+         8  #####.  | | | A3 call B: enters B(-1)
+         9  ######  | | | | B1 call A: enters A(-1)
+        10  ######  | | | | | A1 call C: no room for C(-1)
+    STACK OVERFLOW! This is the chain of calls:
+      frame 1: B(3) calls A(3) at B1
+      frame 2: A(3) calls B(1) at A3
+      frame 3: B(1) calls A(1) at B1
+      frame 4: A(1) calls B(-1) at A3
+      frame 5: B(-1) calls A(-1) at B1
+      frame 6: A(-1) calls C(-1) at A1
+      frame 7: C(-1) doesn't fit
+    """
+}
+
+expect report(doubling(), :a, 4)
+  .ends_with("TOO LONG! The run reached depth 4, and isn't done after 30 steps.")
+
+test "the printed gauge peaks at the run's depth" (
+  a: List<Card>,
+  b: List<Card>,
+  c: List<Card>,
+  number: Number,
+) {
+  program = program_of(a + [:score], b, c)
+  peak = report(program, :a, number).lines().map(line => line.count("#")).max()
+  expect peak == machine.run(program, :a, number).outcome.depth
 }
