@@ -1,0 +1,43 @@
+// Reads the lines that a player types. Capitals and spaces don't matter, nor do brackets or commas.
+import ./program { Amount, Card, Place, Routine }
+
+pub type Command = insert(Card, Place) | run(Routine, Int) | back | board | rules | quit
+
+// Returns none for a line that isn't a command. Whether it's a legal move is for the round to say.
+pub fn parse(line: Str) -> Command? {
+  spaced = separate(line)
+  words = spaced.words().filter(word => word != "at")
+  match words[..] {
+    ["score", routine, number] => insertion(:score, routine, number)
+    ["shrink", amount, routine, number] =>
+      insertion(:shrink(try Amount.of(try digits(amount))), routine, number)
+    ["call", callee, routine, number] =>
+      insertion(:call(try Routine.from_name(callee)), routine, number)
+    ["run", routine, number] | [routine, number] =>
+      :run(try Routine.from_name(routine), try digits(number))
+    ["back"] => :back
+    ["board"] => :board
+    ["rules"] | ["help"] | ["?"] => :rules
+    ["quit"] => :quit
+    else => none
+  }
+}
+
+fn insertion(card: Card, routine: Str, line_number: Str) -> Command? {
+  line = try Size.of(try digits(line_number) - 1)
+  :insert(card, Place { routine: try Routine.from_name(routine), line })
+}
+
+fn digits(word: Str) -> Size? { Size.of(try word.parse_digits(10)) }
+
+// Puts a line in lower case with spaces between its words, so that "B(3)" and "b3" become "b 3".
+fn separate(line: Str) -> Text {
+  var spaced = "", was_digit = false
+  for char in line.chars {
+    if char.is_digit() != was_digit { spaced.push(' ') }
+    spaced.push_char(if char is '(' | ')' | ',' { ' ' } else { char.lower_ascii() })
+    was_digit = char.is_digit()
+  }
+
+  spaced
+}

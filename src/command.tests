@@ -1,0 +1,36 @@
+test "a card and a place read back as they're shown" (card: Card, routine: Routine, line: u8) {
+  place = Place { routine, line }
+  expect parse("{card} at {place}") == :insert(card, place)
+  expect parse("{card} {place}".lower_ascii()) == :insert(card, place)
+}
+
+test "a run can be written in several ways" {
+  expect parse(each("B 7", "b7", "B(7)", "run b 7", "  Run B, 7\t")) == :run(:b, 7)
+}
+
+expect parse("shrink2 c1") == :insert(:shrink(2), Place { routine: :c, line: 0 })
+expect parse("QUIT") == :quit and parse("help") == :rules and parse("back") == :back
+
+test "other lines aren't commands" {
+  expect parse(
+    each(
+      "",
+      "score",
+      "score A",
+      "score A0",
+      "score D1",
+      "score A1 A2",
+      "shrink A1",
+      "shrink 3 A1",
+      "call A1",
+      "call D A1",
+      "A",
+      "A -5",
+      "A 1.5",
+      "A 99999999999999999999",
+      "é 1",
+    )
+  ) is none
+}
+
+test "no line makes it panic" (line: Text) { _ = parse(line) }
