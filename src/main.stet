@@ -1,8 +1,28 @@
 // Who Topples the Stack: a card duel against the computer, played a line at a time.
-import ./program { Program }
+import cli
+import io
 import ./screen
+import ./session { Left, Session }
+
+// A card duel against the computer: build a shared program, and run it without overflowing.
+data Options {
+  seed: u64?,  // deal the same cards as in an earlier game
+}
+
+Options is cli.Cli { seed as "--seed N" }
 
 fn main() -> u8 {
-  Console.print(screen.listing(Program.starter()))
+  options = cli.read<Options>("topple") catch e { return cli.report(e) }
+  seed = options.seed else u64(Random.below(1_000_000))
+  Console.print("{screen.rules}\n\nTo get these deals again, use --seed {seed}.")
+
+  var game = Session.new(seed)
+  _ = game.play_round(:human) catch e {
+    match e {
+      Left(_) => Console.print("You leave the duel unfinished.")
+      io.Error(reason) => return io.report(2, "topple: {reason}")
+    }
+  }
+
   0
 }

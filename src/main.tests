@@ -1,8 +1,84 @@
-// These tests run the real main on a simulated machine.
-import server/scenarios { run_command }
+// These tests run the real main on a simulated machine. With seed 1, the human is first dealt
+// call A, call B, call C, score and shrink 1, and the numbers 3, 5, 6 and 9.
+import server/scenarios { becomes_true, run_command, start_command }
 
-test "the starting program is shown" with scenarios {
-  scenarios.run(main, autostart: false, () => {
-    expect run_command("").stdout.contains("A2  call B")
+// Returns what a game prints, which has to end without an error.
+fn play(input: Str, options: Str = "--seed 1") -> Text {
+  result = run_command(options, input: input)
+  expect result.exit_code == 0 and result.stderr == ""
+  result.stdout
+}
+
+fn with_game(scene: fn()) { scenarios.run(main, autostart: false, scene) }
+
+test "a turn is predicted, run and answered" with scenarios {
+  with_game(() => {
+    output = play("score at A1\nA 9\nquit\n")
+    expect output.contains("The computer predicts that A(9) will reach depth 3 and return.")
+    expect output.contains("Returned: depth 3 + 2 scored = 5 points.")
+    expect output.contains("The computer plays call A at A3, then A(4)")
+    expect output.contains("Points: you 5, computer 10")
+    expect output.contains("Your numbers: 3 5 6   (the computer holds all but one of 1 2 7 8)")
+    expect output.ends_with("You leave the duel unfinished.\n")
   })
+}
+
+test "an overflow forfeits the round" with scenarios {
+  with_game(() => {
+    output = play("call A at A1\nA 3\n")
+    expect output.contains("A(3) will reach depth 6 and overflow.")
+    expect output.contains("frame 6: A(3) calls A(3) at A1\n  frame 7: A(3) doesn't fit")
+    expect output.contains("You forfeit, so the computer wins the round.")
+  })
+}
+
+test "running too long forfeits the round" with scenarios {
+  with_game(() => {
+    output = play("score at A1\nA 9\ncall C at B1\nA 5\n")
+    expect output.contains("and run too long.") and output.contains("TOO LONG!")
+    expect output.contains("You forfeit, so the computer wins the round.")
+  })
+}
+
+test "a mistake is explained, and costs nothing" with scenarios {
+  (input, message) = each(
+    ("\nscore at A1\n", "That isn't a command."),
+    ("shrink 2 at A1\nscore at A1\n", "You don't hold shrink 2."),
+    ("score at A4\nscore at A1\n", "There's no A4."),
+    ("A 9\nscore at A1\n", "Insert a card first."),
+    ("score at A1\nA 4\n", "You don't hold the number 4."),
+    ("score at A1\ncall A at A1\n", "It's one card a turn."),
+    ("call A at A1\nback\nscore at A1\n", "A1  call A"),
+  )
+
+  with_game(() => {
+    output = play("{input}A 9\n")
+    expect output.contains(message)
+    expect output.cut_text("The computer predicts").1
+      == play("score at A1\nA 9\n").cut_text("The computer predicts").1
+  })
+}
+
+test "a game without a seed names the one that repeats it" with scenarios {
+  with_game(() => {
+    output = play("", "")
+    seed = output.cut_text("--seed ").1 else panic("no seed was shown")
+    expect play("", "--seed {seed.cut('.').0}") == output
+  })
+}
+
+test "each prompt is shown before its answer is read" with scenarios {
+  with_game(() => {
+    game = start_command("--seed 1")
+    expect becomes_true(1s, () => game.stdout().contains("Insert which card"))
+    game.type_bytes([0xff, '\n'])
+    game.type_text("score at A1\n")
+    expect becomes_true(1s, () => game.stdout().contains("Run which routine"))
+    game.type_text("quit\n")
+    expect game.wait_for_exit(1s) == 0
+  })
+}
+
+test "a wrong option is refused" with scenarios {
+  with_game(() => { expect run_command("--seed x").exit_code == 2 })
 }

@@ -1,7 +1,8 @@
 // Turns the game's state into text. Each function returns whole lines, without a final newline.
 import ./machine { Frame, Run, Step }
-import ./outcome { stack_limit, step_limit }
+import ./outcome { Number, Outcome, highest_number, stack_limit, step_limit }
 import ./program { Place, Program, Routine }
+import ./round { Move, Player, Refusal, Round, View, turns_each }
 
 const column_width = 18
 
@@ -70,4 +71,93 @@ fn chain(program: Program, stack: [Frame]) -> Text {
   }
 
   lines.join("\n")
+}
+
+pub const rules = """
+  WHO TOPPLES THE STACK
+  You and the computer build one program. On your turn, insert a card anywhere in
+  it, and then spend one of your numbers to run any routine, with that number as n.
+
+    score      scores a point.
+    shrink 2   takes 2 from this routine's n. Its caller's n stays as it was.
+    call B     runs B with a copy of n, then carries on. It's skipped if n is
+               exactly 0, so beware of shrinking past 0!
+
+  A run earns its depth (the most frames on the stack at once) plus what it scores.
+  The stack holds {stack_limit} frames, and a run may take {step_limit} steps, one for each card.
+  Go over either limit and you forfeit the round. If nobody does in {turns_each} turns
+  each, more points win it, and a tie goes to whoever went first.
+  There's one of each number from 1 to {highest_number}, and the computer can't see yours.
+
+    call B at A2   inserts that card at A2, and moves the cards from there down
+    A 5            runs A with n = 5
+    back           takes your card back, until you've run
+    board, rules, quit
+  """
+
+// What the human needs for a turn.
+pub fn board(state: Round) -> Text {
+  view = state.view(:human)
+  """
+    {listing(view.program)}
+
+    Points: {round_points(state)}
+    Your cards:   {view.hand.cards.map(card => "{card}").join(", ")}
+    Your numbers: {numbers(view.hand.numbers)}   (the computer holds all but one of {numbers(view.unseen)})
+    """
+}
+
+fn round_points(state: Round) -> Text {
+  "you {state.points(:human)}, computer {state.points(:computer)}"
+}
+
+fn numbers(held: [Number]) -> Text { held.map(number => "{number}").join(" ") }
+
+pub fn insertion_prompt(view: View) -> Text {
+  "Insert which card, and where? For example: {view.hand.cards[0]} at C3"
+}
+
+pub fn run_prompt(view: View) -> Text {
+  "Run which routine, with which number? For example: A {view.hand.numbers[0]} (or back)"
+}
+
+pub fn refusal(reason: Refusal) -> Text {
+  match reason {
+    :round_is_over => "The round is over."
+    :no_such_card(card) => "You don't hold {card}."
+    :no_such_place(place) => "There's no {place}. A routine's last place is the one with a dot."
+    :no_such_number(number) => "You don't hold the number {number}."
+  }
+}
+
+pub fn move_text(move: Move) -> Text {
+  "{move.card} at {move.place}, then {move.routine}({move.number})"
+}
+
+pub fn prediction(move: Move, predicted: Outcome) -> Text {
+  ending = match predicted.ending {
+    :returned => "return"
+    :overflowed => "overflow"
+    :out_of_steps => "run too long"
+  }
+
+  "The computer predicts that {move.routine}({move.number}) will reach depth {predicted.depth} and {ending}."
+}
+
+pub fn round_result(state: Round, winner: Player) -> Text {
+  match (state.toppler(), winner) {
+    (some(_), :human) => "The computer forfeits, so you win the round!"
+    (some(_), :computer) => "You forfeit, so the computer wins the round."
+    (none, :human) =>
+      "Nobody toppled. You win the round on points: {round_points(state)}{tie_note(state)}."
+    (none, :computer) => "Nobody toppled. The computer wins the round on points: {round_points(state)}{tie_note(state)}."
+  }
+}
+
+fn tie_note(state: Round) -> Str {
+  if state.points(:human) == state.points(:computer) {
+    " (a tie goes to the first player)"
+  } else {
+    ""
+  }
 }

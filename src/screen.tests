@@ -1,4 +1,3 @@
-import ./outcome { Number }
 import ./program { Card }
 import ./samples { doubling, program_of }
 

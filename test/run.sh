@@ -2,5 +2,5 @@
 # Runs the built program, $PROGRAM, in an empty folder.
 set -eu
 
-"$PROGRAM" > out
-grep -qF 'A2  call B' out
+printf 'score at A1\nA 9\n' | "$PROGRAM" --seed 1 > out
+grep -qF 'Points: you 5, computer 10' out

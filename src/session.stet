@@ -1,0 +1,107 @@
+// The conversation with the player. Every prompt is a whole line, and so is every answer.
+import io
+import random { Rng }
+import ./chart { Chart }
+import ./command { Command }
+import ./computer
+import ./program { Card, Place }
+import ./round { Move, Player, Round }
+import ./screen
+
+// The player typed quit, or the input ended.
+pub data Left {}
+
+pub type Session { input: io.Reader, rng: Rng }
+
+pub fn Session.new(seed: u64) -> Session { Session { input: io.stdin(), rng: random.new(seed) } }
+
+pub fn Session.play_round(edit self, first: Player) -> Player {
+  var state = Round.deal(first, edit @rng)
+  loop {
+    if state.winner() is some(winner) {
+      Console.print("\n{screen.round_result(state, winner)}")
+      return winner
+    }
+
+    match state.to_move() {
+      :human => @human_turn(edit state)
+      :computer => computer_turn(edit state)
+    }
+  }
+}
+
+fn computer_turn(edit state: Round) {
+  plan = computer.choose(state.view(:computer))
+  Console.print("\n--- The computer plays {screen.move_text(plan.move)} ---")
+  Console.print(screen.prediction(plan.move, plan.predicted))
+  play_and_show(edit state, plan.move)
+}
+
+fn Session.human_turn(edit self, edit state: Round) {
+  Console.print("\n--- Your turn ---")
+  loop {
+    Console.print(screen.board(state))
+    (card, place) = @ask_insertion(state)
+    program = state.program.with_card(card, place)
+    Console.print(screen.listing(program))
+    move = @ask_run(state, card, place) else continue
+    Console.print(screen.prediction(move, Chart.of(program).predict(move.routine, move.number)))
+    return play_and_show(edit state, move)
+  }
+}
+
+fn play_and_show(edit state: Round, move: Move) {
+  run = state.play(move) catch _ { panic("each move is checked before it's played") }
+  Console.print(screen.run_report(state.program, run))
+}
+
+fn Session.ask_insertion(edit self, state: Round) -> (Card, Place) {
+  view = state.view(:human)
+  loop {
+    match @ask(screen.insertion_prompt(view)) {
+      :insert(card, place) => {
+        view.check_insertion(card, place) catch reason {
+          Console.print(screen.refusal(reason))
+          continue
+        }
+
+        return (card, place)
+      }
+      :run(_, _) | :back => Console.print("Insert a card first.")
+      :board => Console.print(screen.board(state))
+      :rules => Console.print(screen.rules)
+      :quit => fail Left {}
+    }
+  }
+}
+
+// Returns none if the player takes the card back.
+fn Session.ask_run(edit self, state: Round, card: Card, place: Place) -> Move? {
+  view = state.view(:human)
+  loop {
+    match @ask(screen.run_prompt(view)) {
+      :run(routine, typed) => {
+        number = view.check_number(typed) catch reason {
+          Console.print(screen.refusal(reason))
+          continue
+        }
+
+        return Move { card, place, routine, number }
+      }
+      :insert(_, _) => Console.print("It's one card a turn. Type back to change yours.")
+      :back => return none
+      :board => Console.print(screen.listing(view.program.with_card(card, place)))
+      :rules => Console.print(screen.rules)
+      :quit => fail Left {}
+    }
+  }
+}
+
+fn Session.ask(edit self, prompt: Str) -> Command {
+  loop {
+    Console.print(prompt)
+    line = @input.read_line() else fail Left {}
+    if command.parse(line.utf8_lossy()) is some(typed) { return typed }
+    Console.print("That isn't a command. Type rules to see them.")
+  }
+}
