@@ -17,7 +17,7 @@ fn main() -> u8 {
   Console.print("{screen.rules}\n\nTo get these deals again, use --seed {seed}.")
 
   var game = Session.new(seed)
-  _ = game.play_round(:human) catch e {
+  game.play_duel() catch e {
     match e {
       Left(_) => Console.print("You leave the duel unfinished.")
       io.Error(reason) => return io.report(2, "topple: {reason}")

@@ -1,6 +1,9 @@
 // These tests run the real main on a simulated machine. With seed 1, the human is first dealt
 // call A, call B, call C, score and shrink 1, and the numbers 3, 5, 6 and 9.
+import random
 import server/scenarios { becomes_true, run_command, start_command }
+import ./computer
+import ./round { Player, Round }
 
 // Returns what a game prints, which has to end without an error.
 fn play(input: Str, options: Str = "--seed 1") -> Text {
@@ -81,4 +84,47 @@ test "each prompt is shown before its answer is read" with scenarios {
 
 test "a wrong option is refused" with scenarios {
   with_game(() => { expect run_command("--seed x").exit_code == 2 })
+}
+
+// Plays a duel in which the human thinks as the computer does. Returns what the human would type,
+// and each round's winner.
+fn rehearse(seed: u64) -> (Text, List<Player>) {
+  var rng = random.new(seed), typed = "", winners = List<Player>()
+  for first in [Player.human, :computer, :human] {
+    var state = Round.deal(first, edit rng)
+    while state.winner() is none {
+      move = computer.choose(state.view(state.to_move())).move
+      if state.to_move() == :human {
+        typed.add("{move.card} at {move.place}\n{move.routine} {move.number}\n")
+      }
+
+      _ = state.play(move)
+    }
+
+    typed.add("\n")
+    winners.push(state.winner() else panic("the round is over"))
+    if winners.size == 2 and winners[0] == winners[1] { break }
+  }
+
+  (typed, winners)
+}
+
+test "a duel goes to the first to win two rounds" with scenarios {
+  seed = u64(each(0..20))
+  (typed, winners) = rehearse(seed)
+  won = winners.count(winner => winner == :human)
+  headline = if won == 2 { "You win the duel!" } else { "The computer wins the duel." }
+  with_game(() => {
+    output = play(typed, "--seed {seed}")
+    expect output.ends_with("{headline} Rounds won: you {won}, computer {winners.size - won}.\n")
+    expect output.lower_ascii().count("you win the round") == won
+    expect output.lower_ascii().count("computer wins the round") == winners.size - won
+  })
+}
+
+test "the player can quit between rounds" with scenarios {
+  with_game(() => {
+    expect play("call A at A1\nA 3\nquit\n")
+      .ends_with("next round.\nYou leave the duel unfinished.\n")
+  })
 }

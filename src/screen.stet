@@ -1,4 +1,5 @@
 // Turns the game's state into text. Each function returns whole lines, without a final newline.
+import ./duel { Duel, wins_needed }
 import ./machine { Frame, Run, Step }
 import ./outcome { Number, Outcome, highest_number, stack_limit, step_limit }
 import ./program { Place, Program, Routine }
@@ -87,6 +88,7 @@ pub const rules = """
   The stack holds {stack_limit} frames, and a run may take {step_limit} steps, one for each card.
   Go over either limit and you forfeit the round. If nobody does in {turns_each} turns
   each, more points win it, and a tie goes to whoever went first.
+  The first to win {wins_needed} rounds wins the duel.
   There's one of each number from 1 to {highest_number}, and the computer can't see yours.
 
     call B at A2   inserts that card at A2, and moves the cards from there down
@@ -160,4 +162,19 @@ fn tie_note(state: Round) -> Str {
   } else {
     ""
   }
+}
+
+pub fn round_heading(series: Duel) -> Text {
+  "===== Round {series.winners.size + 1} (rounds won: {rounds_won(series)}) ====="
+}
+
+pub fn duel_result(series: Duel, champion: Player) -> Text {
+  match champion {
+    :human => "You win the duel! Rounds won: {rounds_won(series)}."
+    :computer => "The computer wins the duel. Rounds won: {rounds_won(series)}."
+  }
+}
+
+fn rounds_won(series: Duel) -> Text {
+  "you {series.wins(:human)}, computer {series.wins(:computer)}"
 }

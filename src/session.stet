@@ -4,6 +4,7 @@ import random { Rng }
 import ./chart { Chart }
 import ./command { Command }
 import ./computer
+import ./duel { Duel }
 import ./program { Card, Place }
 import ./round { Move, Player, Round }
 import ./screen
@@ -15,7 +16,21 @@ pub type Session { input: io.Reader, rng: Rng }
 
 pub fn Session.new(seed: u64) -> Session { Session { input: io.stdin(), rng: random.new(seed) } }
 
-pub fn Session.play_round(edit self, first: Player) -> Player {
+pub fn Session.play_duel(edit self) {
+  var series = Duel {}
+  loop {
+    Console.print("\n{screen.round_heading(series)}")
+    series.winners.push(@play_round(series.next_first()))
+    if series.champion() is some(champion) {
+      return Console.print("\n{screen.duel_result(series, champion)}")
+    }
+
+    // Without a pause, the next deal would scroll this round's ending away.
+    if @read_command("\nPress Enter for the next round.") == :quit { fail Left {} }
+  }
+}
+
+fn Session.play_round(edit self, first: Player) -> Player {
   var state = Round.deal(first, edit @rng)
   loop {
     if state.winner() is some(winner) {
@@ -99,9 +114,13 @@ fn Session.ask_run(edit self, state: Round, card: Card, place: Place) -> Move? {
 
 fn Session.ask(edit self, prompt: Str) -> Command {
   loop {
-    Console.print(prompt)
-    line = @input.read_line() else fail Left {}
-    if command.parse(line.utf8_lossy()) is some(typed) { return typed }
+    if @read_command(prompt) is some(typed) { return typed }
     Console.print("That isn't a command. Type rules to see them.")
   }
+}
+
+fn Session.read_command(edit self, prompt: Str) -> Command? {
+  Console.print(prompt)
+  line = @input.read_line() else fail Left {}
+  command.parse(line.utf8_lossy())
 }
