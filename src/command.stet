@@ -1,7 +1,7 @@
 // Reads the lines that a player types. Capitals and spaces don't matter, nor do brackets or commas.
 import ./program { Amount, Card, Place, Routine }
 
-pub type Command = insert(Card, Place) | run(Routine, Int) | back | board | rules | quit
+pub type Command = insert(Card, Place) | run(Routine, Int) | back | board | depths | rules | quit
 
 // Returns none for a line that isn't a command. Whether it's a legal move is for the round to say.
 pub fn parse(line: Str) -> Command? {
@@ -17,6 +17,7 @@ pub fn parse(line: Str) -> Command? {
       :run(try Routine.from_name(routine), try digits(number))
     ["back"] => :back
     ["board"] => :board
+    ["depths"] => :depths
     ["rules"] | ["help"] | ["?"] => :rules
     ["quit"] => :quit
     else => none

@@ -6,7 +6,8 @@ import ./session { Left, Session }
 
 // A card duel against the computer: build a shared program, and run it without overflowing.
 data Options {
-  seed: u64?,  // deal the same cards as in an earlier game
+  seed: u64?,      // deal the same cards as in an earlier game
+  practice: Bool,  // let the depths command show the computer's predictions
 }
 
 Options is cli.Cli { seed as "--seed N" }
@@ -16,7 +17,7 @@ fn main() -> u8 {
   seed = options.seed else u64(Random.below(1_000_000))
   Console.print("{screen.rules}\n\nTo get these deals again, use --seed {seed}.")
 
-  var game = Session.new(seed)
+  var game = Session.new(seed, options.practice)
   game.play_duel() catch e {
     match e {
       Left(_) => Console.print("You leave the duel unfinished.")

@@ -128,3 +128,22 @@ test "the player can quit between rounds" with scenarios {
       .ends_with("next round.\nYou leave the duel unfinished.\n")
   })
 }
+
+test "a topple reveals the depths, the computer's numbers and a way out" with scenarios {
+  with_game(() => {
+    output = play("call A at A1\nA 3\n")
+    expect output.contains("  A  over  over") and output.contains("The computer still held ")
+    advice = output.cut_text("You had a way out: ").1 else panic("no way out was shown")
+    retry = play("{advice.cut('.').0.replace(", then ", "\n")}\n")
+    expect retry.cut_text("The computer plays").0.contains("Returned: ")
+  })
+}
+
+test "only practice shows the depths, before and after the card goes in" with scenarios {
+  with_game(() => {
+    input = "depths\ncall A at A1\ndepths\n"
+    expect not play(input).contains("Depths for")
+    output = play(input, "--seed 1 --practice")
+    expect output.contains("  A     1     2     3     3") and output.contains("  A  over  over")
+  })
+}

@@ -1,9 +1,11 @@
 // Turns the game's state into text. Each function returns whole lines, without a final newline.
+import ./chart { Chart }
+import ./computer { Plan }
 import ./duel { Duel, wins_needed }
 import ./machine { Frame, Run, Step }
 import ./outcome { Number, Outcome, highest_number, stack_limit, step_limit }
 import ./program { Place, Program, Routine }
-import ./round { Move, Player, Refusal, Round, View, turns_each }
+import ./round { Move, Player, Refusal, Round, View, all_numbers, turns_each }
 
 const column_width = 18
 
@@ -94,6 +96,7 @@ pub const rules = """
     call B at A2   inserts that card at A2, and moves the cards from there down
     A 5            runs A with n = 5
     back           takes your card back, until you've run
+    depths         shows what each run would do (only with --practice)
     board, rules, quit
   """
 
@@ -177,4 +180,39 @@ pub fn duel_result(series: Duel, champion: Player) -> Text {
 
 fn rounds_won(series: Duel) -> Text {
   "you {series.wins(:human)}, computer {series.wins(:computer)}"
+}
+
+// Shows the computer's working: the depth that each routine would reach with each number.
+pub fn depths(predictions: Chart) -> Text {
+  var lines: List<Text> = ["Depths for this program:", chart_row("n", number => "{number}")]
+  for routine in Routine.all {
+    lines.push(chart_row(routine.letter, number => {
+      predicted = predictions.predict(routine, number)
+      match predicted.ending {
+        :returned => "{predicted.depth}"
+        :overflowed => "over"
+        :out_of_steps => "long"
+      }
+    }))
+  }
+
+  lines.join("\n")
+}
+
+fn chart_row(label: Str, cell: fn(Number) -> Text) -> Text {
+  "  {label}{all_numbers.map(number => cell(number).pad_start(6)).join("")}"
+}
+
+// Lays a toppled round open, so that the player can see the trap.
+pub fn post_mortem(state: Round) -> Text {
+  held = state.hand(:computer).numbers
+  left = if held.is_empty() { "had no numbers left" } else { "still held {numbers(held)}" }
+  "{depths(Chart.of(state.program))}\nThe computer {left}."
+}
+
+// Tells a player who toppled whether it could have been helped. `best` is the computer's choice for
+// that player's hand, which is safe if any move is.
+pub fn way_out(best: Plan) -> Text {
+  if best.predicted.topples() { return "You were trapped: none of your moves was safe." }
+  "You had a way out: {move_text(best.move)}."
 }

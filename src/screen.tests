@@ -66,3 +66,21 @@ test "the printed gauge peaks at the run's depth" (
   peak = report(program, :a, number).lines().map(line => line.count("#")).max()
   expect peak == machine.run(program, :a, number).outcome.depth
 }
+
+test "the depths show which numbers each routine topples on" {
+  program = program_of([:shrink(2), :call(:a)], [:shrink(1), :call(:b), :call(:b)], [:score])
+  expect depths(Chart.of(program)) == """
+    Depths for this program:
+      n     1     2     3     4     5     6     7     8     9
+      A  over     1  over     2  over     3  over     4  over
+      B     1     2     3  long  long  long  over  over  over
+      C     1     1     1     1     1     1     1     1     1
+    """
+}
+
+test "a player with no safe move is told so" {
+  program = program_of([:call(:a)], [:call(:a)], [:call(:a)])
+  hand = round.Hand { cards: [:score], numbers: [3] }
+  expect way_out(computer.choose(View { program, hand, unseen: [1], is_last_turn: true }))
+    == "You were trapped: none of your moves was safe."
+}

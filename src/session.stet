@@ -5,16 +5,18 @@ import ./chart { Chart }
 import ./command { Command }
 import ./computer
 import ./duel { Duel }
-import ./program { Card, Place }
+import ./program { Card, Place, Program }
 import ./round { Move, Player, Round }
 import ./screen
 
 // The player typed quit, or the input ended.
 pub data Left {}
 
-pub type Session { input: io.Reader, rng: Rng }
+pub type Session { input: io.Reader, rng: Rng, is_practice: Bool }
 
-pub fn Session.new(seed: u64) -> Session { Session { input: io.stdin(), rng: random.new(seed) } }
+pub fn Session.new(seed: u64, is_practice: Bool) -> Session {
+  Session { input: io.stdin(), rng: random.new(seed), is_practice }
+}
 
 pub fn Session.play_duel(edit self) {
   var series = Duel {}
@@ -34,6 +36,7 @@ fn Session.play_round(edit self, first: Player) -> Player {
   var state = Round.deal(first, edit @rng)
   loop {
     if state.winner() is some(winner) {
+      if state.toppler() is not none { Console.print("\n{screen.post_mortem(state)}") }
       Console.print("\n{screen.round_result(state, winner)}")
       return winner
     }
@@ -57,11 +60,13 @@ fn Session.human_turn(edit self, edit state: Round) {
   loop {
     Console.print(screen.board(state))
     (card, place) = @ask_insertion(state)
-    program = state.program.with_card(card, place)
-    Console.print(screen.listing(program))
     move = @ask_run(state, card, place) else continue
-    Console.print(screen.prediction(move, Chart.of(program).predict(move.routine, move.number)))
-    return play_and_show(edit state, move)
+    predictions = Chart.of(state.program.with_card(card, place))
+    Console.print(screen.prediction(move, predictions.predict(move.routine, move.number)))
+    before = state.view(:human)
+    play_and_show(edit state, move)
+    if state.toppler() is not none { Console.print(screen.way_out(computer.choose(before))) }
+    return
   }
 }
 
@@ -84,6 +89,7 @@ fn Session.ask_insertion(edit self, state: Round) -> (Card, Place) {
       }
       :run(_, _) | :back => Console.print("Insert a card first.")
       :board => Console.print(screen.board(state))
+      :depths => @show_depths(view.program)
       :rules => Console.print(screen.rules)
       :quit => fail Left {}
     }
@@ -93,6 +99,8 @@ fn Session.ask_insertion(edit self, state: Round) -> (Card, Place) {
 // Returns none if the player takes the card back.
 fn Session.ask_run(edit self, state: Round, card: Card, place: Place) -> Move? {
   view = state.view(:human)
+  program = view.program.with_card(card, place)
+  Console.print(screen.listing(program))
   loop {
     match @ask(screen.run_prompt(view)) {
       :run(routine, typed) => {
@@ -105,11 +113,20 @@ fn Session.ask_run(edit self, state: Round, card: Card, place: Place) -> Move? {
       }
       :insert(_, _) => Console.print("It's one card a turn. Type back to change yours.")
       :back => return none
-      :board => Console.print(screen.listing(view.program.with_card(card, place)))
+      :board => Console.print(screen.listing(program))
+      :depths => @show_depths(program)
       :rules => Console.print(screen.rules)
       :quit => fail Left {}
     }
   }
+}
+
+fn Session.show_depths(self, program: Program) {
+  if not @is_practice {
+    return Console.print("The computer only shares its depths with --practice.")
+  }
+
+  Console.print(screen.depths(Chart.of(program)))
 }
 
 fn Session.ask(edit self, prompt: Str) -> Command {
