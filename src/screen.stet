@@ -78,16 +78,17 @@ fn chain(program: Program, stack: [Frame]) -> Text {
 
 pub const rules = """
   WHO TOPPLES THE STACK
-  You and the computer build one program. On your turn, insert a card anywhere in
-  it, and then spend one of your numbers to run any routine, with that number as n.
+  You and the computer build one program. On your turn, insert a card anywhere
+  in it. Then spend one of your numbers to run any routine, with that as its n.
 
     score      scores a point.
     shrink 2   takes 2 from this routine's n. Its caller's n stays as it was.
     call B     runs B with a copy of n, then carries on. It's skipped if n is
                exactly 0, so beware of shrinking past 0!
 
-  A run earns its depth (the most frames on the stack at once) plus what it scores.
-  The stack holds {stack_limit} frames, and a run may take {step_limit} steps, one for each card.
+  A run earns what it scores plus its depth, the most calls it has open at once.
+  The stack has {stack_limit} frames, one for each open call, including the one you start.
+  A run may take {step_limit} steps, one for each card that it reaches.
   Go over either limit and you forfeit the round. If nobody does in {turns_each} turns
   each, more points win it, and a tie goes to whoever went first.
   The first to win {wins_needed} rounds wins the duel.

@@ -84,3 +84,8 @@ test "a player with no safe move is told so" {
   expect way_out(computer.choose(View { program, hand, unseen: [1], is_last_turn: true }))
     == "You were trapped: none of your moves was safe."
 }
+
+test "the rules state both limits, and fit in 80 columns" {
+  expect rules.contains("6 frames") and rules.contains("30 steps")
+  expect rules.lines().all(line => line.size <= 80)
+}
