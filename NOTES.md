@@ -17,3 +17,13 @@ SPEC.md is a short brief, so these were decided here. The owner may want them ot
 5. Whoever overflows or runs too long loses the round. Otherwise, more points win it.
 6. The computer plays fair: it doesn't look at my hand, and it follows the rules that I do.
 7. The computer never topples the stack when it has a safe move.
+
+## Other rules
+- You go first in rounds 1 and 3, and the computer in round 2. A tied round goes to whoever went first.
+- Each round has a new deal. No cards are drawn during it, and the computer's hand stays hidden
+  unless somebody topples, when its numbers are shown.
+- A skipped call takes a step, and so does one that overflows. Returning takes none.
+- An overflow's depth is 6, since the seventh frame never gets onto the stack.
+- The prediction for your own run is shown only once you can no longer take the move back.
+- Commands ignore capitals, brackets, commas and the word "at", so `B(7)` and `b7` both run B.
+- The end of the input acts as `quit`, which exits with 0. A bad option or unreadable input exits with 2.
