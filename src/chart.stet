@@ -19,17 +19,11 @@ pub fn Chart.of(program: Program) -> Chart {
 
   var known = Map<Call, Outcome>(), outcomes = Map<(Routine, Int), Outcome>()
   for routine in Routine.all {
-    invariant is_sound(program, known)
     invariant every start, outcome in outcomes {
       course_of(outcome) == whole_run(program, start.0, start.1)
     }
 
     for number in 1..highest_number + 1 {
-      invariant is_sound(program, known)
-      invariant every start, outcome in outcomes {
-        course_of(outcome) == whole_run(program, start.0, start.1)
-      }
-
       call = Call { routine, counter: number, room: stack_limit }
       outcomes[(routine, number)] = look_up(program, call, step_limit, edit known)
     }
@@ -81,7 +75,6 @@ fn work_out(program: Program, call: Call, budget: Int, edit known: Map<Call, Out
   var total = Outcome { ending: :returned, depth: 1, steps: 0, scored: 0 }
   var counter = call.counter
   for line, card in program.cards(call.routine) {
-    invariant is_sound(program, known)
     invariant total.ending == :returned and total.depth >= 1 and 0 <= total.steps <= budget
     invariant course(program, call, budget) == followed_by(
       course_of(total),

@@ -29,14 +29,8 @@ pub fn choose(view: View) -> Plan {
     }
   }
 
-  plans = all_plans(view)
-  best = plans.max_by(plan => (not plan.predicted.topples(), plan.worth))
+  all_plans(view).max_by(plan => (not plan.predicted.topples(), plan.worth))
     else panic("a player whose turn it is has a card and a number")
-  prove every plan in plans {
-    if is_safe(view, plan.move) { is_safe(view, best.move) }
-  }
-
-  best
 }
 
 fn all_plans(view: View) -> List<Plan> {

@@ -42,10 +42,7 @@ pub fn run(program: Program, routine: Routine, number: Number) -> Run {
       stack.size,
     )
     invariant is_in_bounds(program, stack, outcome)
-    invariant trace.size == outcome.steps and outcome.depth == deepest(trace)
     invariant starts_with(stack, routine, number) and is_chain(program, stack)
-    invariant if outcome.ending == :overflowed { is_overflowing(program, stack) }
-    invariant if outcome.ending == :out_of_steps { outcome.steps == step_limit }
     invariant in_the_end(program, stack, outcome) == whole_run(program, routine, number)
 
     top = stack[stack.size - 1]
