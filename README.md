@@ -52,7 +52,7 @@ The game shows the computer's prediction, each step of the run, and then:
       frame 6: A(4) calls A(3) at A2
       frame 7: A(3) doesn't fit
 
-After you topple, it shows a safe move if you had one, along with its depths and its numbers.
+After you topple, the computer shows a safe move if you had one, and reveals its depths and numbers.
 
 ## What's proved
 These hold for every program, and not just those that the deck can build.
@@ -74,8 +74,9 @@ These hold for every program, and not just those that the deck can build.
 - That an overflow's chain is the first one that the run meets, which is compared with a plain
   recursion.
 - The deal, the order of turns, adding up points, ties, winning the duel, and how good the traps are.
-- Reading commands, and all that's printed. test/duels.py plays 60 duels against the built program,
-  and checks each printed prediction, stack gauge, chain and round winner against its own model.
+- Reading commands, giving the computer its own view, and all that's printed. test/duels.py plays 60
+  duels against the built program, and checks each printed prediction, stack gauge, chain and round
+  winner against its own model.
 
 That the computer has a move to choose, and that its chart has every routine and number, are checked
 at run time.

@@ -80,7 +80,15 @@ pub fn Round.points(self, player: Player) -> Int {
   @turns.filter(turn => turn.player == player).sum(turn => turn.outcome.points())
 }
 
-pub fn Round.toppler(self) -> Player? { @turns.first_where(turn => turn.outcome.topples())?.player }
+pub fn Round.toppler(self) -> Player? {
+  // Nobody is blamed for a topple but a player whose own run failed to return.
+  claim (result is none) == @turns.all(turn => turn.outcome.ending == :returned)
+  claim if result is some(blamed) {
+    @turns.any(turn => turn.player == blamed and turn.outcome.ending != :returned)
+  }
+
+  @turns.first_where(turn => turn.outcome.topples())?.player
+}
 
 // Returns none while the round goes on. A tie goes to the first player, whose runs came earlier and
 // so had fewer cards to score with.
