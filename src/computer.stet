@@ -1,6 +1,6 @@
 // The computer's choice of move. It gets only a View, so it can't look at the other hand.
 import ./chart { Chart }
-import ./meaning { whole_run }
+import ./meaning { Course, course_of, whole_run }
 import ./outcome { Number, Outcome }
 import ./program { Card, Place, Routine }
 import ./round { Move, View, is_legal }
@@ -96,13 +96,14 @@ fn average_danger(chart: Chart, numbers: [Number]) -> Int {
   total / numbers.size
 }
 
-spec fn is_safe(view: View, move: Move) -> Bool {
-  whole_run(view.program.with_card(move.card, move.place), move.routine, move.number).ending
-    == :returned
+spec fn course_after(view: View, move: Move) -> Course {
+  whole_run(view.program.with_card(move.card, move.place), move.routine, move.number)
 }
 
-// The plan's move is legal, and its prediction says rightly whether it topples.
+spec fn is_safe(view: View, move: Move) -> Bool { course_after(view, move).ending == :returned }
+
+// The plan's move is legal, and its run has just the ending, depth, steps and score predicted.
 spec fn is_honest(view: View, plan: Plan) -> Bool {
   is_legal(view.program, view.hand, plan.move)
-    and (plan.predicted.ending == :returned) == is_safe(view, plan.move)
+    and course_of(plan.predicted) == course_after(view, plan.move)
 }

@@ -126,7 +126,7 @@ pub fn Round.play(edit self, move: Move) -> Run {
   claim if fails { self == old self }
   claim if succeeds {
     @program == (old @program).with_card(move.card, move.place)
-      and result.outcome == machine.run(@program, move.routine, move.number).outcome
+      and result == machine.run(@program, move.routine, move.number)
       and @turns == old @turns + [Turn { player: mover, move, outcome: result.outcome }]
   }
 
