@@ -1,5 +1,8 @@
 // Runs a routine one card at a time, on a real stack, and records each step.
-import ./meaning { Course, course_of, flat, followed_by, from_line, whole_run }
+import ./meaning {
+  Course, Entry, course_of, entry_of, flat, followed_by, from_line, trace_from, whole_run,
+  whole_trace,
+}
 import ./outcome { Ending, Number, Outcome, stack_limit, step_limit }
 import ./program { Card, Place, Program, Routine }
 
@@ -25,6 +28,9 @@ pub fn run(program: Program, routine: Routine, number: Number) -> Run {
   claim course_of(result.outcome) == whole_run(program, routine, number)
   claim result.outcome.depth == deepest(result.trace) <= stack_limit
 
+  // The trace has every step in order, each with its true place, card, effect, counter and depth.
+  claim result.trace.map(entry_of) == whole_trace(program, routine, number)
+
   // After an overflow, the stack leads from the starting call to one that had no room.
   claim if result.outcome.ending == :overflowed {
     starts_with(result.stack, routine, number)
@@ -44,6 +50,8 @@ pub fn run(program: Program, routine: Routine, number: Number) -> Run {
     invariant is_in_bounds(program, stack, outcome)
     invariant starts_with(stack, routine, number) and is_chain(program, stack)
     invariant in_the_end(program, stack, outcome) == whole_run(program, routine, number)
+    invariant trace.map(entry_of) + trace_to_come(program, stack, outcome)
+      == whole_trace(program, routine, number)
 
     top = stack[stack.size - 1]
     if top.done == program.cards(top.routine).size {
@@ -76,6 +84,8 @@ fn take_step(program: Program, edit stack: List<Frame>, edit outcome: Outcome) -
   claim outcome.ending == :returned
     or (outcome.ending == :overflowed and is_overflowing(program, stack))
   claim in_the_end(program, stack, outcome) == in_the_end(program, old stack, old outcome)
+  claim [entry_of(result)] + trace_to_come(program, stack, outcome)
+    == trace_to_come(program, old stack, old outcome)
 
   top = stack.size - 1
   place = Place { routine: stack[top].routine, line: stack[top].done }
@@ -166,4 +176,19 @@ spec fn unwind(program: Program, stack: [Frame], budget: Int) -> Course {
     Course { ..own, depth: below.size + own.depth },
     unwind(program, below, budget - own.steps),
   )
+}
+
+// The steps that the run has yet to take.
+spec fn trace_to_come(program: Program, stack: [Frame], so_far: Outcome) -> [Entry] {
+  if so_far.ending != :returned { return [] }
+  unwind_trace(program, stack, step_limit - so_far.steps)
+}
+
+spec fn unwind_trace(program: Program, stack: [Frame], budget: Int) -> [Entry] {
+  top = stack.last() else return []
+  below = stack[..stack.size - 1]
+  room = stack_limit - below.size
+  own = from_line(program, top.routine, top.done, top.counter, room, budget)
+  trace_from(program, top.routine, top.done, top.counter, room, budget)
+    + if own.ending == :returned { unwind_trace(program, below, budget - own.steps) } else { [] }
 }

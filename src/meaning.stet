@@ -1,7 +1,8 @@
 // What a run means, written for proofs only. The machine and the chart are each proved to follow
 // this, and so they agree with each other.
+import ./machine { Effect, Step }
 import ./outcome { Ending, Outcome, stack_limit, step_limit }
-import ./program { Program, Routine }
+import ./program { Card, Program, Routine }
 
 // An Outcome whose numbers have no limits.
 pub spec data Course { ending: Ending, depth: Int, steps: Int, scored: Int }
@@ -68,6 +69,73 @@ pub spec fn followed_by(first: Course, second: Course) -> Course {
     depth: max(first.depth, second.depth),
     steps: first.steps + second.steps,
     scored: first.scored + second.scored,
+  }
+}
+
+// A Step whose numbers have no limits.
+pub spec data Entry {
+  routine: Routine,
+  line: Int,
+  card: Card,
+  effect: Effect,
+  counter: Int,
+  depth: Int,
+}
+
+pub spec fn entry_of(step: Step) -> Entry {
+  Entry {
+    routine: step.place.routine,
+    line: step.place.line,
+    card: step.card,
+    effect: step.effect,
+    counter: step.counter,
+    depth: step.depth,
+  }
+}
+
+pub spec fn whole_trace(program: Program, routine: Routine, number: Int) -> [Entry] {
+  trace_from(program, routine, 0, number, stack_limit, step_limit)
+}
+
+// The steps of the course that `from_line` gives, in order: a card, then all that it calls, and
+// then the cards below it.
+pub spec fn trace_from(
+  program: Program,
+  routine: Routine,
+  line: Int,
+  counter: Int,
+  room: Int,
+  budget: Int,
+) -> [Entry] {
+  decreases max(budget, 0)
+
+  card = program.cards(routine).get(line) else return []
+  if budget <= 0 { return [] }
+
+  left = if card is :shrink(amount) { counter - amount } else { counter }
+  effect = effect_of(card, counter, room)
+  entry = Entry { routine, line, card, effect, counter: left, depth: stack_limit - room + 1 }
+  match effect {
+    :scored | :shrank | :skipped =>
+      [entry] + trace_from(program, routine, line + 1, left, room, budget - 1)
+    :no_room(_) => [entry]
+    :entered(callee) => {
+      inner = called(from_line(program, callee, 0, counter, room - 1, budget - 1))
+      call = [Entry { ..entry, depth: entry.depth + 1 }]
+        + trace_from(program, callee, 0, counter, room - 1, budget - 1)
+      if inner.ending != :returned { return call }
+      call + trace_from(program, routine, line + 1, counter, room, budget - inner.steps)
+    }
+  }
+}
+
+spec fn effect_of(card: Card, counter: Int, room: Int) -> Effect {
+  match card {
+    :score => :scored
+    :shrink(_) => :shrank
+    :call(_) if counter == 0 => :skipped
+    :call(callee) if room <= 1 => :no_room(callee)
+    :call(callee) => :entered(callee)
   }
 }
 
