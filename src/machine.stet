@@ -1,7 +1,7 @@
 // Runs a routine one card at a time, on a real stack, and records each step.
 import ./meaning {
-  Course, Entry, course_of, entry_of, flat, followed_by, from_line, trace_from, whole_run,
-  whole_trace,
+  Course, Entry, Link, chain_from, course_of, entry_of, flat, followed_by, from_line, link_of,
+  trace_from, whole_chain, whole_run, whole_trace,
 }
 import ./outcome { Ending, Number, Outcome, stack_limit, step_limit }
 import ./program { Card, Place, Program, Routine }
@@ -38,6 +38,11 @@ pub fn run(program: Program, routine: Routine, number: Number) -> Run {
       and is_overflowing(program, result.stack)
   }
 
+  // Of all such chains, it's the one that the run was in.
+  claim if result.outcome.ending == :overflowed {
+    result.stack.map(link_of) == whole_chain(program, routine, number)
+  }
+
   var stack: List<Frame> = [Frame.new(routine, number)]
   var trace = List<Step>()
   var outcome = Outcome { ending: :returned, depth: 1, steps: 0, scored: 0 }
@@ -52,6 +57,9 @@ pub fn run(program: Program, routine: Routine, number: Number) -> Run {
     invariant in_the_end(program, stack, outcome) == whole_run(program, routine, number)
     invariant trace.map(entry_of) + trace_to_come(program, stack, outcome)
       == whole_trace(program, routine, number)
+    invariant if whole_run(program, routine, number).ending == :overflowed {
+      chain_to_come(program, stack, outcome) == whole_chain(program, routine, number)
+    }
 
     top = stack[stack.size - 1]
     if top.done == program.cards(top.routine).size {
@@ -86,6 +94,9 @@ fn take_step(program: Program, edit stack: List<Frame>, edit outcome: Outcome) -
   claim in_the_end(program, stack, outcome) == in_the_end(program, old stack, old outcome)
   claim [entry_of(result)] + trace_to_come(program, stack, outcome)
     == trace_to_come(program, old stack, old outcome)
+  claim if in_the_end(program, stack, outcome).ending == :overflowed {
+    chain_to_come(program, stack, outcome) == chain_to_come(program, old stack, old outcome)
+  }
 
   top = stack.size - 1
   place = Place { routine: stack[top].routine, line: stack[top].done }
@@ -191,4 +202,19 @@ spec fn unwind_trace(program: Program, stack: [Frame], budget: Int) -> [Entry] {
   own = from_line(program, top.routine, top.done, top.counter, room, budget)
   trace_from(program, top.routine, top.done, top.counter, room, budget)
     + if own.ending == :returned { unwind_trace(program, below, budget - own.steps) } else { [] }
+}
+
+// The stack as it will be when the run overflows, if it's going to.
+spec fn chain_to_come(program: Program, stack: [Frame], so_far: Outcome) -> [Link] {
+  if so_far.ending != :returned { return stack.map(link_of) }
+  unwind_chain(program, stack, step_limit - so_far.steps)
+}
+
+spec fn unwind_chain(program: Program, stack: [Frame], budget: Int) -> [Link] {
+  top = stack.last() else return []
+  below = stack[..stack.size - 1]
+  room = stack_limit - below.size
+  own = from_line(program, top.routine, top.done, top.counter, room, budget)
+  if own.ending == :returned { return unwind_chain(program, below, budget - own.steps) }
+  below.map(link_of) + chain_from(program, link_of(top), room, budget)
 }

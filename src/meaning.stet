@@ -1,6 +1,6 @@
 // What a run means, written for proofs only. The machine and the chart are each proved to follow
 // this, and so they agree with each other.
-import ./machine { Effect, Step }
+import ./machine { Effect, Frame, Step }
 import ./outcome { Ending, Outcome, stack_limit, step_limit }
 import ./program { Card, Program, Routine }
 
@@ -136,6 +136,46 @@ spec fn effect_of(card: Card, counter: Int, room: Int) -> Effect {
     :call(_) if counter == 0 => :skipped
     :call(callee) if room <= 1 => :no_room(callee)
     :call(callee) => :entered(callee)
+  }
+}
+
+// A Frame whose numbers have no limits.
+pub spec data Link { routine: Routine, argument: Int, counter: Int, done: Int }
+
+pub spec fn link_of(frame: Frame) -> Link {
+  Link {
+    routine: frame.routine,
+    argument: frame.argument,
+    counter: frame.counter,
+    done: frame.done,
+  }
+}
+
+// The calls that are open when a run overflows, outermost first.
+pub spec fn whole_chain(program: Program, routine: Routine, number: Int) -> [Link] {
+  start = Link { routine, argument: number, counter: number, done: 0 }
+  chain_from(program, start, stack_limit, step_limit)
+}
+
+// Follows a call that's going to overflow, to the first of its cards that doesn't return, and then
+// into the routine which that card calls.
+pub spec fn chain_from(program: Program, link: Link, room: Int, budget: Int) -> [Link] {
+  decreases max(budget, 0)
+
+  card = program.cards(link.routine).get(link.done) else return []
+  if budget <= 0 { return [] }
+
+  left = if card is :shrink(amount) { link.counter - amount } else { link.counter }
+  next = Link { ..link, counter: left, done: link.done + 1 }
+  match effect_of(card, link.counter, room) {
+    :scored | :shrank | :skipped => chain_from(program, next, room, budget - 1)
+    :no_room(_) => [next]
+    :entered(callee) => {
+      inner = called(from_line(program, callee, 0, left, room - 1, budget - 1))
+      if inner.ending == :returned { return chain_from(program, next, room, budget - inner.steps) }
+      start = Link { routine: callee, argument: left, counter: left, done: 0 }
+      [next] + chain_from(program, start, room - 1, budget - 1)
+    }
   }
 }
 
