@@ -19,5 +19,15 @@ pub data Outcome {
 pub fn Outcome.topples(self) -> Bool { @ending != :returned }
 
 pub fn Outcome.points(self) -> Int {
+  claim result == points_for(self)
+
   if @topples() { 0 } else { @depth + @scored }
+}
+
+// A run that returns earns its depth and what it scored. Any other earns nothing.
+pub spec fn points_for(outcome: Outcome) -> Int {
+  match outcome.ending {
+    :returned => outcome.depth + outcome.scored
+    :overflowed | :out_of_steps => 0
+  }
 }

@@ -1,7 +1,7 @@
 // One round of the duel: the deal, the turns and who wins.
 import random { Rng }
 import ./machine { Run }
-import ./outcome { Number, Outcome, highest_number }
+import ./outcome { Number, Outcome, highest_number, points_for }
 import ./program { Card, Place, Program, Routine }
 
 pub const cards_each = 5
@@ -17,6 +17,8 @@ pub const all_numbers: List<Number> = List.filled_by(highest_number, index => Nu
 pub type Player = human | computer
 
 pub fn Player.other(self) -> Player {
+  claim result != self
+
   if self == :human { :computer } else { :human }
 }
 
@@ -38,8 +40,14 @@ pub type Round {
   pub readonly turns: List<Turn>,
   hands: [Hand; 2],
 }
+  // The players take turns, starting with the first, and nobody moves after a topple.
+  claim @turns.size <= 2 * turns_each
+  claim every index, turn in @turns { (turn.player == @first) == (index % 2 == 0) }
+  claim every index in 0..@turns.size - 1 { @turns[index].outcome.ending == :returned }
 
 pub fn Round.deal(first: Player, edit rng: Rng) -> Round {
+  claim result.first == first and result.turns.is_empty() and result.program == Program.starter()
+
   var cards = copy deck, numbers = copy all_numbers
   rng.shuffle(edit cards)
   rng.shuffle(edit numbers)
@@ -73,11 +81,20 @@ pub proof fn hands_are_secret(one: Round, another: Round, player: Player) {
 }
 
 pub fn Round.to_move(self) -> Player {
+  claim (result == @first) == (@turns.size % 2 == 0)
+
   if @turns.last() is some(turn) { turn.player.other() } else { @first }
 }
 
 pub fn Round.points(self, player: Player) -> Int {
+  claim result == earned(@turns, player)
+
   @turns.filter(turn => turn.player == player).sum(turn => turn.outcome.points())
+}
+
+// What a player's own runs have earned.
+spec fn earned(turns: [Turn], player: Player) -> Int {
+  turns.sum(turn => if turn.player == player { points_for(turn.outcome) } else { 0 })
 }
 
 pub fn Round.toppler(self) -> Player? {
@@ -97,7 +114,8 @@ pub fn Round.winner(self) -> Player? {
     == (@turns.size < 2 * turns_each and @turns.all(turn => turn.outcome.ending == :returned))
   claim if @toppler() is some(loser) { result is some(player) and player != loser }
   claim if @toppler() is none and result is some(player) {
-    @points(player) >= @points(player.other())
+    (own, others) = (earned(@turns, player), earned(@turns, player.other()))
+    own > others or (own == others and player == @first)
   }
 
   if @toppler() is some(loser) { return loser.other() }
@@ -124,6 +142,7 @@ pub fn Round.play(edit self, move: Move) -> Run {
   claim succeeds
     == ((old self).winner() is none and is_legal(old @program, (old self).hand(mover), move))
   claim if fails { self == old self }
+  claim @first == old @first
   claim if succeeds {
     @program == (old @program).with_card(move.card, move.place)
       and result == machine.run(@program, move.routine, move.number)
