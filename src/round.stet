@@ -1,4 +1,6 @@
 // One round of the duel: the deal, the turns and who wins.
+part proofs/round
+
 import random { Rng }
 import ./machine { Run }
 import ./outcome { Number, Outcome, highest_number, points_for }
@@ -45,13 +47,33 @@ pub type Round {
   claim every index, turn in @turns { (turn.player == @first) == (index % 2 == 0) }
   claim every index in 0..@turns.size - 1 { @turns[index].outcome.ending == :returned }
 
+  // A hand has what was dealt, less a card and a number for each of its player's turns.
+  claim every player: Player {
+    hand = @hands[Int(player)]
+    taken = (@turns.size + if player == @first { 1 } else { 0 }) / 2
+    hand.cards.size == cards_each - taken and hand.numbers.size == turns_each - taken
+  }
+
+  // No number is held twice, played twice, or held after it was played.
+  claim every number: Number {
+    @hands[0].numbers.count_of(number)
+        + @hands[1].numbers.count_of(number)
+        + @turns.count(turn => turn.move.number == number)
+      <= 1
+  }
+
 pub fn Round.deal(first: Player, edit rng: Rng) -> Round {
   claim result.first == first and result.turns.is_empty() and result.program == Program.starter()
+  claim every card: Card {
+    result.hand(:human).cards.count_of(card) + result.hand(:computer).cards.count_of(card)
+      <= deck.count_of(card)
+  }
 
   var cards = copy deck, numbers = copy all_numbers
   rng.shuffle(edit cards)
   rng.shuffle(edit numbers)
   hands = [Hand.dealt(cards, numbers, 0), Hand.dealt(cards, numbers, 1)]
+  proof no_number_is_dealt_twice(numbers, hands[0].numbers, hands[1].numbers)
   Round { program: Program.starter(), first, turns: [], hands }
 }
 
@@ -65,11 +87,18 @@ fn Hand.dealt(cards: [Card], numbers: [Number], seat: Int) -> Hand {
 pub fn Round.hand(self, player: Player) -> read Hand { @hands[Int(player)] }
 
 pub fn Round.view(self, player: Player) -> View {
+  claim result.program == @program and result.hand == @hand(player)
+
+  // The other player holds all but one of the unseen numbers, as the board says.
+  claim every number in @hand(player.other()).numbers { result.unseen.has(number) }
+  claim result.unseen.size == @hand(player.other()).numbers.size + 1
+
   hand = @hand(player)
   unseen = all_numbers.filter(number => {
     not hand.numbers.has(number) and not @turns.any(turn => turn.move.number == number)
   })
 
+  proof unseen_numbers(self, player)
   View { program: @program, hand, unseen, is_last_turn: @turns.size == 2 * turns_each - 1 }
 }
 

@@ -1,4 +1,4 @@
-import ./samples { by_twos }
+import ./samples { by_twos, program_of }
 
 // The human goes first, and each player holds five score cards.
 fn round_of(program: Program, human: [Number], computer: [Number]) -> Round {
@@ -55,11 +55,16 @@ test "toppling loses the round, however far ahead the player was" {
 }
 
 test "with no topple, more points win, and a tie goes to the first player" {
-  (last, winner) =
-    each((Number(2), Player.human), (Number(4), Player.human), (Number(6), Player.computer))
-  var round = round_of(by_twos(), [2, 2, 2, 4], [2, 2, 2, last])
-  for number in [2, 2, 2, 2, 2, 2, 4] { _ = round.play(run_a(number)) }
+  (human_last, last, lead, winner) = each(
+    (Number(8), Number(1), 1, Player.human),
+    (Number(8), Number(9), 0, Player.human),
+    (Number(1), Number(9), -1, Player.computer),
+  )
+
+  // A(1) earns one point, and A earns two with any other number.
+  var round = round_of(program_of([:shrink(1), :call(:b)]), [2, 4, 6, human_last], [3, 5, 7, last])
+  for number in [2, 3, 4, 5, 6, 7, human_last] { _ = round.play(run_a(number)) }
   expect round.winner() is none and round.view(:computer).is_last_turn
   _ = round.play(run_a(last))
-  expect round.winner() == winner
+  expect round.points(:human) - round.points(:computer) == lead and round.winner() == winner
 }
