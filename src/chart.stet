@@ -10,11 +10,15 @@ pub type Chart { pub readonly program: Program, outcomes: Map<(Routine, Int), Ou
   claim every start, outcome in @outcomes {
     course_of(outcome) == whole_run(@program, start.0, start.1)
   }
+  claim every routine: Routine {
+    every number: Number { @outcomes.has((routine, number)) }
+  }
 
 // `room` is how many frames the stack has for this call, counting its own.
 data Call { routine: Routine, counter: Int, room: Int }
 
 pub fn Chart.of(program: Program) -> Chart {
+  claim terminates
   claim result.program == program
 
   var known = Map<Call, Outcome>(), outcomes = Map<(Routine, Int), Outcome>()
@@ -50,6 +54,7 @@ pub proof fn predictions_come_true(chart: Chart, routine: Routine, number: Numbe
 // kept is only used where the budget covers it.
 fn look_up(program: Program, call: Call, budget: Int, edit known: Map<Call, Outcome>) -> Outcome {
   proved require call.room >= 1 and budget >= 0 and is_sound(program, known)
+  proved require cannot_underflow(call.counter, budget)
   claim course_of(result) == course(program, call, budget)
   claim is_sound(program, known)
 
@@ -69,6 +74,7 @@ fn look_up(program: Program, call: Call, budget: Int, edit known: Map<Call, Outc
 
 fn work_out(program: Program, call: Call, budget: Int, edit known: Map<Call, Outcome>) -> Outcome {
   proved require call.room >= 1 and budget >= 0 and is_sound(program, known)
+  proved require cannot_underflow(call.counter, budget)
   claim course_of(result) == course(program, call, budget)
   claim is_sound(program, known)
 
@@ -76,6 +82,7 @@ fn work_out(program: Program, call: Call, budget: Int, edit known: Map<Call, Out
   var counter = call.counter
   for line, card in program.cards(call.routine) {
     invariant total.ending == :returned and total.depth >= 1 and 0 <= total.steps <= budget
+    invariant cannot_underflow(counter, budget - total.steps)
     invariant course(program, call, budget) == followed_by(
       course_of(total),
       from_line(program, call.routine, line, counter, call.room, budget - total.steps),
@@ -111,6 +118,11 @@ fn after_call(caller: Outcome, callee: Outcome) -> Outcome {
 
 spec fn course(program: Program, call: Call, budget: Int) -> Course {
   from_line(program, call.routine, 0, call.counter, call.room, budget)
+}
+
+// A step takes at most 2 from a counter, so the steps that are left can't take this one far.
+spec fn cannot_underflow(counter: Int, budget: Int) -> Bool {
+  counter - 2 * budget >= -2 * step_limit
 }
 
 // Each answer that's kept is right, and wasn't cut short.

@@ -22,12 +22,22 @@ table danger(toppling_routines: Int) -> Int {
 
 // Picks the move that's worth most, and a safe one if there is any.
 pub fn choose(view: View) -> Plan {
+  proved require view.hand.cards.size > 0 and view.hand.numbers.size > 0
+  claim terminates
   claim is_honest(view, result)
   claim every move: Move {
     if is_legal(view.program, view.hand, move) and is_safe(view, move) {
       is_safe(view, result.move)
     }
   }
+
+  // There's a move to choose, since any card can go at the top of A.
+  prove is_legal(view.program, view.hand, Move {
+    card: view.hand.cards[0],
+    place: Place { routine: :a, line: 0 },
+    routine: :a,
+    number: view.hand.numbers[0],
+  })
 
   all_plans(view).max_by(plan => (not plan.predicted.topples(), plan.worth))
     else panic("a player whose turn it is has a card and a number")

@@ -30,6 +30,7 @@ pub fn run(program: Program, routine: Routine, number: Number) -> Run {
 
   // The trace has every step in order, each with its true place, card, effect, counter and depth.
   claim result.trace.map(entry_of) == whole_trace(program, routine, number)
+  claim every step in result.trace { is_on_stack(step) }
 
   // After an overflow, the stack leads from the starting call to one that had no room.
   claim if result.outcome.ending == :overflowed {
@@ -89,6 +90,7 @@ fn take_step(program: Program, edit stack: List<Frame>, edit outcome: Outcome) -
   claim is_in_bounds(program, stack, outcome)
   claim outcome.steps == old outcome.steps + 1
     and outcome.depth == max(old outcome.depth, result.depth)
+  claim is_on_stack(result)
   claim outcome.ending == :returned
     or (outcome.ending == :overflowed and is_overflowing(program, stack))
   claim in_the_end(program, stack, outcome) == in_the_end(program, old stack, old outcome)
@@ -133,6 +135,11 @@ pub spec fn deepest(trace: [Step]) -> Int {
   max(deepest(trace[..trace.size - 1]), last.depth)
 }
 
+// A step's depth counts its own frame, and any that it has just entered.
+pub spec fn is_on_stack(step: Step) -> Bool {
+  (if step.effect is :entered(_) { 2 } else { 1 }) <= step.depth <= stack_limit
+}
+
 spec fn starts_with(stack: [Frame], routine: Routine, number: Int) -> Bool {
   stack.size == 0 or (stack[0].routine == routine and stack[0].argument == number)
 }
@@ -154,7 +161,7 @@ spec fn is_overflowing(program: Program, stack: [Frame]) -> Bool {
 }
 
 // The routine that a frame's latest card calls, unless that's no call or was skipped.
-spec fn callee_of(program: Program, frame: Frame) -> Routine? {
+pub spec fn callee_of(program: Program, frame: Frame) -> Routine? {
   :call(callee) = try program.cards(frame.routine).get(frame.done - 1) else return none
   if frame.counter == 0 { none } else { callee }
 }

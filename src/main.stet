@@ -13,6 +13,10 @@ data Options {
 Options is cli.Cli { seed as "--seed N" }
 
 fn main() -> u8 {
+  // No input crashes the game. The prover can't measure the native stack, on which the chart
+  // recurses just once for each of a run's six frames.
+  claim never panics except ["deep recursion"]
+
   options = cli.read<Options>("topple") catch e { return cli.report(e) }
   seed = options.seed else u64(Random.below(1_000_000))
   Console.print("{screen.rules}\n\nTo get these deals again, use --seed {seed}.")

@@ -3,7 +3,7 @@ part proofs/round
 
 import random { Rng }
 import ./machine { Run }
-import ./outcome { Number, Outcome, highest_number, points_for }
+import ./outcome { Number, Outcome, highest_number, points_for, stack_limit, step_limit }
 import ./program { Card, Place, Program, Routine }
 
 pub const cards_each = 5
@@ -46,6 +46,11 @@ pub type Round {
   claim @turns.size <= 2 * turns_each
   claim every index, turn in @turns { (turn.player == @first) == (index % 2 == 0) }
   claim every index in 0..@turns.size - 1 { @turns[index].outcome.ending == :returned }
+
+  // A run's numbers are within the limits, so adding up points can't overflow.
+  claim every turn in @turns {
+    1 <= turn.outcome.depth <= stack_limit and 0 <= turn.outcome.scored <= step_limit
+  }
 
   // A hand has what was dealt, less a card and a number for each of its player's turns.
   claim every player: Player {

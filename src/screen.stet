@@ -31,6 +31,10 @@ fn row(cells: [Text]) -> Text {
 
 // Shows each step of a run beside a gauge of the stack, and then how the run ended.
 pub fn run_report(program: Program, run: Run) -> Text {
+  proved require any routine: Routine {
+    any number: Number { run == machine.run(program, routine, number) }
+  }
+
   var lines: List<Text> = ["  step  stack"]
   for index, step in run.trace { lines.push(step_line(index + 1, step)) }
   outcome = run.outcome
@@ -49,6 +53,8 @@ fn points(count: Int) -> Text { count.with_noun("point", "points") }
 
 // A card is indented by the frame that it's in, so a call lines up with its caller's other cards.
 fn step_line(number: Int, step: Step) -> Text {
+  proved require machine.is_on_stack(step)
+
   frame = if step.effect is :entered(_) { step.depth - 1 } else { step.depth }
   gauge = "#".repeat(step.depth).pad_end(stack_limit, '.')
   effect = match step.effect {
@@ -64,6 +70,8 @@ fn step_line(number: Int, step: Step) -> Text {
 
 // Lists a full stack from the starting call down, and last the call that didn't fit.
 fn chain(program: Program, stack: [Frame]) -> Text {
+  proved require every frame in stack { machine.callee_of(program, frame) is not none }
+
   var lines = List<Text>()
   for index, frame in stack {
     place = Place { routine: frame.routine, line: frame.done - 1 }

@@ -6,7 +6,7 @@ import ./command { Command }
 import ./computer
 import ./duel { Duel }
 import ./program { Card, Place, Program }
-import ./round { Move, Player, Round }
+import ./round { Move, Player, Round, turns_each }
 import ./screen
 
 // The player typed quit, or the input ended.
@@ -49,6 +49,8 @@ fn Session.play_round(edit self, first: Player) -> Player {
 }
 
 fn computer_turn(edit state: Round) {
+  proved require is_turn_of(state, :computer)
+
   plan = computer.choose(state.view(:computer))
   Console.print("\n--- The computer plays {screen.move_text(plan.move)} ---")
   Console.print(screen.prediction(plan.move, plan.predicted))
@@ -56,6 +58,8 @@ fn computer_turn(edit state: Round) {
 }
 
 fn Session.human_turn(edit self, edit state: Round) {
+  proved require is_turn_of(state, :human)
+
   Console.print("\n--- Your turn ---")
   loop {
     Console.print(screen.board(state))
@@ -140,4 +144,10 @@ fn Session.read_command(edit self, prompt: Str) -> Command? {
   Console.print(prompt)
   line = @input.read_line() else fail Left {}
   command.parse(line.utf8_lossy())
+}
+
+spec fn is_turn_of(state: Round, player: Player) -> Bool {
+  state.turns.size < 2 * turns_each
+    and state.turns.all(turn => turn.outcome.ending == :returned)
+    and (player == state.first) == (state.turns.size % 2 == 0)
 }
