@@ -121,9 +121,16 @@ pub fn Round.to_move(self) -> Player {
 }
 
 pub fn Round.points(self, player: Player) -> Int {
+  claim never panics
   claim result == earned(@turns, player)
 
-  @turns.filter(turn => turn.player == player).sum(turn => turn.outcome.points())
+  own = @turns.filter(turn => turn.player == player)
+  prove own.size <= 2 * turns_each
+  prove every turn in own {
+    1 <= turn.outcome.depth <= stack_limit and 0 <= turn.outcome.scored <= step_limit
+  }
+
+  own.sum(turn => turn.outcome.points())
 }
 
 // What a player's own runs have earned.
@@ -144,6 +151,7 @@ pub fn Round.toppler(self) -> Player? {
 // Returns none while the round goes on. A tie goes to the first player, whose runs came earlier and
 // so had fewer cards to score with.
 pub fn Round.winner(self) -> Player? {
+  claim never panics
   claim (result is none)
     == (@turns.size < 2 * turns_each and @turns.all(turn => turn.outcome.ending == :returned))
   claim if @toppler() is some(loser) { result is some(player) and player != loser }

@@ -5,6 +5,9 @@ import ./chart { Chart }
 import ./command { Command }
 import ./computer
 import ./duel { Duel }
+import ./machine
+import ./meaning { course_of, whole_run }
+import ./outcome { Outcome }
 import ./program { Card, Place, Program }
 import ./round { Move, Player, Round, turns_each }
 import ./screen
@@ -19,6 +22,11 @@ pub fn Session.new(seed: u64, is_practice: Bool) -> Session {
 }
 
 pub fn Session.play_duel(edit self) {
+  // Every move is played and shown in one place, whose claim says what it prints.
+  claim never uses Round.play except [play_and_show]
+  claim never uses screen.prediction except [play_and_show]
+  claim never uses screen.run_report except [play_and_show]
+
   var series = Duel {}
   loop {
     Console.print("\n{screen.round_heading(series)}")
@@ -51,10 +59,17 @@ fn Session.play_round(edit self, first: Player) -> Player {
 fn computer_turn(edit state: Round) {
   proved require is_turn_of(state, :computer)
 
+  // The computer plays what it chose from its own view, and says so.
+  claim before computer.choose(view) { view == (old state).view(:computer) }
+  claim before Round.play(_, move) { last computer.choose returned plan and move == plan.move }
+  claim last Round.play(_, move) returned _
+    and io.printed()
+      == "\n--- The computer plays {screen.move_text(move)} ---\n".bytes
+        + account_of(state.program, move).bytes
+
   plan = computer.choose(state.view(:computer))
   Console.print("\n--- The computer plays {screen.move_text(plan.move)} ---")
-  Console.print(screen.prediction(plan.move, plan.predicted))
-  play_and_show(edit state, plan.move)
+  play_and_show(edit state, plan.move, plan.predicted)
 }
 
 fn Session.human_turn(edit self, edit state: Round) {
@@ -66,15 +81,20 @@ fn Session.human_turn(edit self, edit state: Round) {
     (card, place) = @ask_insertion(state)
     move = @ask_run(state, card, place) else continue
     predictions = Chart.of(state.program.with_card(card, place))
-    Console.print(screen.prediction(move, predictions.predict(move.routine, move.number)))
     before = state.view(:human)
-    play_and_show(edit state, move)
+    play_and_show(edit state, move, predictions.predict(move.routine, move.number))
     if state.toppler() is not none { Console.print(screen.way_out(computer.choose(before))) }
     return
   }
 }
 
-fn play_and_show(edit state: Round, move: Move) {
+fn play_and_show(edit state: Round, move: Move, predicted: Outcome) {
+  proved require state.program.has_place(move.place)
+  proved require course_of(predicted)
+    == whole_run(state.program.with_card(move.card, move.place), move.routine, move.number)
+  claim io.printed() == account_of(state.program, move).bytes
+
+  Console.print(screen.prediction(move, predicted))
   run = state.play(move) catch _ { panic("each move is checked before it's played") }
   Console.print(screen.run_report(state.program, run))
 }
@@ -150,4 +170,11 @@ spec fn is_turn_of(state: Round, player: Player) -> Bool {
   state.turns.size < 2 * turns_each
     and state.turns.all(turn => turn.outcome.ending == :returned)
     and (player == state.first) == (state.turns.size % 2 == 0)
+}
+
+// What's printed for a move whose card is in `program`: the true outcome as the prediction, and
+// then the machine's own run.
+fn account_of(program: Program, move: Move) -> Text {
+  run = machine.run(program, move.routine, move.number)
+  "{screen.prediction(move, run.outcome)}\n{screen.run_report(program, run)}\n"
 }
