@@ -3,7 +3,7 @@
 import random
 import server/scenarios { becomes_true, run_command, start_command }
 import ./computer
-import ./round { Player, Round }
+import ./round { Hand, Player, Round }
 
 // Returns what a game prints, which has to end without an error.
 fn play(input: Str, options: Str = "--seed 1") -> Text {
@@ -145,5 +145,40 @@ test "only practice shows the depths, before and after the card goes in" with sc
     expect not play(input).contains("Depths for")
     output = play(input, "--seed 1 --practice")
     expect output.contains("  A     1     2     3     3") and output.contains("  A  over  over")
+  })
+}
+
+// Finds two seeds whose first deals give the human one hand, and the computer different ones.
+fn twin_seeds() -> (u64, u64) {
+  var dealt = Map<Hand, (u64, Hand)>()
+  for index in 0..10_000 {
+    seed = u64(index)
+    var rng = random.new(seed)
+    state = Round.deal(:human, edit rng)
+    (human, hidden) = (state.hand(:human), state.hand(:computer))
+    (twin, other) = dealt.get_or_insert(human, (seed, hidden))
+    if other.cards != hidden.cards and other.numbers != hidden.numbers { return (twin, seed) }
+  }
+
+  panic("there are far fewer hands than pairs of seeds")
+}
+
+test "nothing that's shown before the computer's move depends on its hand" with scenarios {
+  (one, another) = twin_seeds()
+
+  // This tries every card and every number, so it meets each refusal and ends with a safe move.
+  var input = "board\nrules\ndepths\nA 1\nscore at A9\n"
+  for card in round.deck { input.add("{card} at C3\nboard\ndepths\nA 0\nback\n") }
+  for card in round.deck { input.add("{card} at C3\n") }
+  for number in round.all_numbers { input.add("B {number}\n") }
+  practice = each("", " --practice")
+  with_game(() => {
+    shown = [one, another].map(seed => {
+      output = play(input, "--seed {seed}{practice}").replace("--seed {seed}.", "")
+      expect output.contains("Returned: ") and output.contains("--- The computer plays")
+      copy output.cut_text("--- The computer plays").0
+    })
+
+    expect shown[0] == shown[1]
   })
 }

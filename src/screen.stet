@@ -121,6 +121,14 @@ pub fn board(state: Round) -> Text {
     """
 }
 
+// Two rounds that differ only in the computer's hand look the same to the human.
+pub proof fn computers_hand_is_not_shown(one: Round, another: Round, winner: Player) {
+  require one.program == another.program and one.turns == another.turns
+  require one.first == another.first and one.hand(:human) == another.hand(:human)
+  claim board(one) == board(another)
+  claim round_result(one, winner) == round_result(another, winner)
+}
+
 fn round_points(state: Round) -> Text {
   "you {state.points(:human)}, computer {state.points(:computer)}"
 }

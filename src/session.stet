@@ -9,7 +9,7 @@ import ./machine
 import ./meaning { course_of, whole_run }
 import ./outcome { Outcome }
 import ./program { Card, Place, Program }
-import ./round { Move, Player, Round, turns_each }
+import ./round { Move, Player, Round, View, is_legal, turns_each }
 import ./screen
 
 // The player typed quit, or the input ended.
@@ -26,6 +26,7 @@ pub fn Session.play_duel(edit self) {
   claim never uses Round.play except [play_and_show]
   claim never uses screen.prediction except [play_and_show]
   claim never uses screen.run_report except [play_and_show]
+  claim never uses Log
 
   var series = Duel {}
   loop {
@@ -41,11 +42,15 @@ pub fn Session.play_duel(edit self) {
 }
 
 fn Session.play_round(edit self, first: Player) -> Player {
+  // Until the round is over, only the turns print anything.
+  claim never uses Stdout except [Session.human_turn, computer_turn, show_ending]
+  claim before show_ending(state, winner) { state.first == first and state.winner() == winner }
+  claim if succeeds { last show_ending(_, winner) returned _ and result == winner }
+
   var state = Round.deal(first, edit @rng)
   loop {
     if state.winner() is some(winner) {
-      if state.toppler() is not none { Console.print("\n{screen.post_mortem(state)}") }
-      Console.print("\n{screen.round_result(state, winner)}")
+      show_ending(state, winner)
       return winner
     }
 
@@ -54,6 +59,16 @@ fn Session.play_round(edit self, first: Player) -> Player {
       :computer => computer_turn(edit state)
     }
   }
+}
+
+fn show_ending(state: Round, winner: Player) {
+  // The computer's numbers are laid open only after a topple.
+  claim if state.toppler() is none {
+    io.printed() == "\n{screen.round_result(state, winner)}\n".bytes
+  }
+
+  if state.toppler() is not none { Console.print("\n{screen.post_mortem(state)}") }
+  Console.print("\n{screen.round_result(state, winner)}")
 }
 
 fn computer_turn(edit state: Round) {
@@ -75,17 +90,26 @@ fn computer_turn(edit state: Round) {
 fn Session.human_turn(edit self, edit state: Round) {
   proved require is_turn_of(state, :human)
 
-  Console.print("\n--- Your turn ---")
-  loop {
-    Console.print(screen.board(state))
-    (card, place) = @ask_insertion(state)
-    move = @ask_run(state, card, place) else continue
-    predictions = Chart.of(state.program.with_card(card, place))
-    before = state.view(:human)
-    play_and_show(edit state, move, predictions.predict(move.routine, move.number))
-    if state.toppler() is not none { Console.print(screen.way_out(computer.choose(before))) }
-    return
+  // The human is asked with only the human's own view to hand, and the answer is what's played.
+  claim never uses Stdout except [Session.ask_move, play_and_show, show_way_out]
+  claim before Session.ask_move(_, view, board) {
+    view == (old state).view(:human) and board == screen.board(old state)
   }
+
+  claim before Round.play(_, move) { last Session.ask_move returned asked and move == asked }
+  claim before show_way_out(view) { view == (old state).view(:human) }
+
+  view = state.view(:human)
+  move = @ask_move(view, screen.board(state))
+  predictions = Chart.of(view.program.with_card(move.card, move.place))
+  play_and_show(edit state, move, predictions.predict(move.routine, move.number))
+  if state.toppler() is not none { show_way_out(view) }
+}
+
+fn show_way_out(view: View) {
+  proved require view.hand.cards.size > 0 and view.hand.numbers.size > 0
+
+  Console.print(screen.way_out(computer.choose(view)))
 }
 
 fn play_and_show(edit state: Round, move: Move, predicted: Outcome) {
@@ -99,8 +123,20 @@ fn play_and_show(edit state: Round, move: Move, predicted: Outcome) {
   Console.print(screen.run_report(state.program, run))
 }
 
-fn Session.ask_insertion(edit self, state: Round) -> (Card, Place) {
-  view = state.view(:human)
+// This isn't given the Round, so nothing that it prints can come from the computer's hand.
+fn Session.ask_move(edit self, view: View, board: Str) -> Move {
+  claim if succeeds { is_legal(view.program, view.hand, result) }
+  claim before screen.depths(_) { old @is_practice }
+
+  Console.print("\n--- Your turn ---")
+  loop {
+    Console.print(board)
+    (card, place) = @ask_insertion(view, board)
+    if @ask_run(view, card, place) is some(move) { return move }
+  }
+}
+
+fn Session.ask_insertion(edit self, view: View, board: Str) -> (Card, Place) {
   loop {
     match @ask(screen.insertion_prompt(view)) {
       :insert(card, place) => {
@@ -112,7 +148,7 @@ fn Session.ask_insertion(edit self, state: Round) -> (Card, Place) {
         return (card, place)
       }
       :run(_, _) | :back => Console.print("Insert a card first.")
-      :board => Console.print(screen.board(state))
+      :board => Console.print(board)
       :depths => @show_depths(view.program)
       :rules => Console.print(screen.rules)
       :quit => fail Left {}
@@ -121,8 +157,7 @@ fn Session.ask_insertion(edit self, state: Round) -> (Card, Place) {
 }
 
 // Returns none if the player takes the card back.
-fn Session.ask_run(edit self, state: Round, card: Card, place: Place) -> Move? {
-  view = state.view(:human)
+fn Session.ask_run(edit self, view: View, card: Card, place: Place) -> Move? {
   program = view.program.with_card(card, place)
   Console.print(screen.listing(program))
   loop {
