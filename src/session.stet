@@ -4,7 +4,7 @@ import random { Rng }
 import ./chart { Chart }
 import ./command { Command }
 import ./computer
-import ./duel { Duel }
+import ./duel { Duel, wins_needed }
 import ./machine
 import ./meaning { course_of, whole_run }
 import ./outcome { Outcome }
@@ -28,8 +28,20 @@ pub fn Session.play_duel(edit self) {
   claim never uses screen.run_report except [play_and_show]
   claim never uses Log
 
+  // The players take turns to go first, and the first to win two rounds wins the duel.
+  claim before Session.play_round(_, first) {
+    (first == :human) == (Session.play_round.calls.size % 2 == 0)
+  }
+
+  claim before screen.duel_result(_, champion) {
+    rounds_won(champion) == wins_needed and rounds_won(champion.other()) < wins_needed
+  }
+
   var series = Duel {}
   loop {
+    invariant series.winners.size == Session.play_round.calls.size
+    invariant every player: Player { series.wins(player) == rounds_won(player) < wins_needed }
+
     Console.print("\n{screen.round_heading(series)}")
     series.winners.push(@play_round(series.next_first()))
     if series.champion() is some(champion) {
@@ -199,6 +211,10 @@ fn Session.read_command(edit self, prompt: Str) -> Command? {
   Console.print(prompt)
   line = @input.read_line() else fail Left {}
   command.parse(line.utf8_lossy())
+}
+
+spec fn rounds_won(player: Player) -> Int {
+  Session.play_round.calls.count(call => call.result == player)
 }
 
 spec fn is_turn_of(state: Round, player: Player) -> Bool {
