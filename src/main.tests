@@ -182,3 +182,25 @@ test "nothing that's shown before the computer's move depends on its hand" with 
     expect shown[0] == shown[1]
   })
 }
+
+test "board and rules show the game again, before and after the card goes in" with scenarios {
+  with_game(() => {
+    expect play("board\n").count("Your numbers: 3 5 6 9") == 2
+    expect play("call A at A1\nboard\n").count("A1  call A") == 2
+    expect play("rules\ncall A at A1\nrules\n").count("WHO TOPPLES THE STACK") == 3
+  })
+}
+
+test "the example in each prompt can be played" with scenarios {
+  with_game(() => {
+    output = play("call A at C3\nA 3\n")
+    expect output.contains("For example: call A at C3\n")
+    expect output.contains("For example: A 3 (or back)\n") and output.contains("Returned: ")
+  })
+}
+
+test "no prediction is shown while the move can be taken back" with scenarios {
+  with_game(() => {
+    expect not play("call A at A1\nboard\nA 4\nback\nscore at A1\n").contains("predicts")
+  })
+}

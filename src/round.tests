@@ -12,6 +12,11 @@ fn run_a(number: Number) -> Move {
   Move { card: :score, place: Place { routine: :c, line: 0 }, routine: :a, number }
 }
 
+test "the deck is the one that README.md lists" {
+  kinds = [Card.score, :shrink(1), :shrink(2), :call(:a), :call(:b), :call(:c)]
+  expect kinds.map(kind => deck.count(card => card == kind)) == [4, 4, 3, 3, 3, 3]
+}
+
 test "each player is dealt five cards of the deck and four numbers that nobody else has" (
   seed: u64,
 ) {
