@@ -82,7 +82,6 @@ fn work_out(program: Program, call: Call, budget: Int, edit known: Map<Call, Out
   var counter = call.counter
   for line, card in program.cards(call.routine) {
     invariant total.ending == :returned and total.depth >= 1 and 0 <= total.steps <= budget
-    invariant cannot_underflow(counter, budget - total.steps)
     invariant course(program, call, budget) == followed_by(
       course_of(total),
       from_line(program, call.routine, line, counter, call.room, budget - total.steps),

@@ -125,7 +125,6 @@ pub fn Round.points(self, player: Player) -> Int {
   claim result == earned(@turns, player)
 
   own = @turns.filter(turn => turn.player == player)
-  prove own.size <= 2 * turns_each
   prove every turn in own {
     1 <= turn.outcome.depth <= stack_limit and 0 <= turn.outcome.scored <= step_limit
   }

@@ -6,11 +6,7 @@ proof fn no_number_is_dealt_twice(shuffled: [Number], one: [Number], another: [N
   require is_permutation(one, shuffled[..turns_each])
   require is_permutation(another, shuffled[turns_each..2 * turns_each])
   claim every number: Number { one.count_of(number) + another.count_of(number) <= 1 } by {
-    permutation_count_of(shuffled, all_numbers, number)
-    prove all_numbers.count_of(number) == 1 by { cases number }
-    prove shuffled[..turns_each].count_of(number)
-        + shuffled[turns_each..2 * turns_each].count_of(number)
-      <= shuffled.count_of(number)
+    prove all_numbers.count_of(number) == 1
   }
 }
 
@@ -19,11 +15,10 @@ spec fn is_unseen(round: Round, player: Player, number: Number) -> Bool {
     and not round.turns.any(turn => turn.move.number == number)
 }
 
+// The unseen numbers are the other player's, and the one that wasn't dealt.
 proof fn unseen_numbers(round: Round, player: Player) {
   held = round.hand(player.other()).numbers
   claim every number in held { all_numbers.has(number) and is_unseen(round, player, number) } by {
-    prove all_numbers.has(number) by { cases number }
-    prove held.count_of(number) >= 1
     prove round.hand(player).numbers.count_of(number) == 0
     prove round.turns.count(turn => turn.move.number == number) == 0
   }
@@ -32,29 +27,19 @@ proof fn unseen_numbers(round: Round, player: Player) {
 
   played = round.turns.map(turn => turn.move.number)
   seen = round.hand(player).numbers + played
-  prove every number: Number { seen.count_of(number) <= 1 }
   count_unseen(seen)
-  prove every number: Number {
-    played.has(number) == round.turns.any(turn => turn.move.number == number)
-  }
-
   prove every number: Number { is_unseen(round, player, number) == not seen.has(number) }
-  prove all_numbers.count(number => is_unseen(round, player, number))
-    == all_numbers.count(number => not seen.has(number))
 }
 
+// Each number that is seen leaves one fewer unseen.
 proof fn count_unseen(seen: [Number]) {
   require every number: Number { seen.count_of(number) <= 1 }
   claim all_numbers.count(number => not seen.has(number)) == highest_number - seen.size
 
   last = seen.last() else return
   earlier = seen[..seen.size - 1]
-  prove every number: Number { earlier.count_of(number) <= seen.count_of(number) }
   count_unseen(earlier)
-  prove seen.count_of(last) == earlier.count_of(last) + 1
   prove not earlier.has(last)
-  prove all_numbers.count_of(last) == 1 by { cases last }
+  prove all_numbers.count_of(last) == 1
   prove every number: Number { seen.has(number) == (earlier.has(number) or number == last) }
-  prove all_numbers.count(number => not earlier.has(number))
-    == all_numbers.count(number => not seen.has(number)) + all_numbers.count_of(last)
 }
