@@ -7,6 +7,8 @@ SPEC.md is a short brief, so these were decided here. The owner may want them ot
 - **Which routine may a player run?** Any of them, and not only the one that got the card.
 - **What does forfeiting cost?** The other player wins the round at once, whatever the points.
 - **Does the computer see your hand?** No. It knows only which numbers it hasn't seen yet.
+- **Should the seed be shown at the start?** It is, so that any game can be repeated. A player could
+  use it to play the same deal in another window, and so learn the computer's hand.
 
 ## Rules that must always hold
 1. Every run ends: it returns, overflows the stack, or reaches the stated step limit.
@@ -17,6 +19,8 @@ SPEC.md is a short brief, so these were decided here. The owner may want them ot
 5. Whoever overflows or runs too long loses the round. Otherwise, more points win it.
 6. The computer plays fair: it doesn't look at my hand, and it follows the rules that I do.
 7. The computer never topples the stack when it has a safe move.
+8. During a round, I'm shown nothing of the computer's hand but the moves that it plays.
+9. Nothing that I type crashes the game.
 
 ## Other rules
 - You go first in rounds 1 and 3, and the computer in round 2. A tied round goes to whoever went first.

@@ -55,28 +55,52 @@ The game shows the computer's prediction, each step of the run, and then:
 After you topple, the computer shows a safe move if you had one, and reveals its depths and numbers.
 
 ## What's proved
-These hold for every program, and not just those that the deck can build.
-- Every run ends, without a crash: it returns, overflows with six frames on the stack, or stops after
-  exactly 30 steps (src/machine.stet).
+**Runs.** These hold for every program, and not just those that the deck can build. They rest on
+src/meaning.stet, which says what a run means by plain recursion.
+- Every run ends: it returns, overflows with six frames on the stack, or stops after exactly 30 steps
+  (src/machine.stet).
+- The trace has every step in order, each with its true place, card, effect, counter and depth
+  (src/machine.stet).
+- After an overflow, the stack is the very chain of calls that the run was in, from its own call to
+  the one that had no room (src/machine.stet).
 - The computer's predicted depth is the greatest depth in the run's trace. It predicts the ending,
-  the steps and the score rightly too, though it never runs the machine (src/chart.stet).
-- After an overflow, the stack is a real chain of calls. It starts with the run's own call, each
-  frame was called by the one before with the right counter, and the last is at a call that has no
-  room (src/machine.stet).
-- Until a round is over, a move is accepted exactly when you hold its card and its number and its
-  place exists. It costs just those two, and a refused move changes nothing (src/round.stet).
-- A topple ends the round, and the other player wins. Otherwise it lasts eight turns, and the winner
-  has at least as many points as the loser (src/round.stet).
-- The view that the computer chooses from doesn't depend on your hand (src/round.stet). Its choice
-  is legal, and it's safe if any move is (src/computer.stet).
+  the steps and the score rightly too, though it never runs the machine (src/chart.stet). So does the
+  plan for its own move (src/computer.stet).
+- For each move of either player, the prediction that's printed is made from the true outcome, and
+  the report from the machine's own run (src/session.stet). Putting those into words is only tested.
+
+**Rounds and duels** (src/round.stet, src/outcome.stet and src/session.stet).
+- Each player is dealt five cards from the deck and four numbers, and no number is dealt twice.
+- The players take turns. Until a round is over, a move is accepted exactly when you hold its card
+  and its number and its place exists. It costs just those two, and a refused move changes nothing.
+- A run that returns earns its depth plus what it scored, and any other earns nothing.
+- A topple ends the round, and the other player wins. Otherwise it lasts eight turns, more points win
+  it, and a tie goes to whoever went first.
+- The players take turns to go first, starting with you. Whoever is named as the duel's winner has
+  won two rounds, and the other player hasn't.
+
+**Fair play.**
+- The computer plays the move that it chose from its own view, which doesn't depend on your hand
+  (src/session.stet, src/round.stet). That move is legal, and it's safe if any is (src/computer.stet).
+- During a round, all that you're shown of the computer's hand is the moves that it plays. The board
+  doesn't depend on that hand, and the code that asks for your move isn't given it. If nobody
+  topples, the round's ending doesn't show it either (src/session.stet, src/screen.stet). This leaves
+  out the seed, which is printed at the start, and the generator that it starts: the deals can be
+  worked out from either.
+- The computer does hold all but one of the numbers that you haven't seen (src/round.stet).
+- While you choose a move, `depths` shows the chart only with `--practice` (src/session.stet).
+
+**No input crashes the game** (src/main.stet). So the computer always has a move, and its chart has
+every routine and number. This leaves out running out of memory or of the native stack, and supposes
+that the ordinary functions which the claims call, such as `Program.with_card`, return.
 
 ## What's only tested
-- That an overflow's chain is the first one that the run meets, which is compared with a plain
-  recursion.
-- The deal, the order of turns, adding up points, ties, winning the duel, and how good the traps are.
-- Reading commands, giving the computer its own view, and all that's printed. test/duels.py plays 60
-  duels against the built program, and checks each printed prediction, stack gauge, chain and round
-  winner against its own model.
+- The wording and layout of all that's printed, including the lines of a trace, a chain and the chart
+  of depths. test/duels.py plays 60 duels against the built program, and checks each prediction, run
+  report, listing, score and result against its own model.
+- Reading commands, and that the move which is played is the one that you typed.
+- That the limits are 6 frames and 30 steps, what's in the deck and the starting program, and that a
+  routine's name leads to its own cards and places. The proofs take these from the code.
+- That a duel reaches its end, what a topple reveals, the exit codes, and how good the traps are.
 
-That the computer has a move to choose, and that its chart has every routine and number, are checked
-at run time.
+That the shuffle is even is left to Stet's library, and isn't tested here.
