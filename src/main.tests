@@ -129,6 +129,13 @@ test "the player can quit between rounds" with scenarios {
   })
 }
 
+test "the player can read the rules between rounds" with scenarios {
+  with_game(() => {
+    output = play("call A at A1\nA 3\nrules\n")
+    expect output.count("WHO TOPPLES THE STACK") == 2 and not output.contains("Round 2")
+  })
+}
+
 test "a topple reveals the depths, the computer's numbers and a way out" with scenarios {
   with_game(() => {
     output = play("call A at A1\nA 3\n")
