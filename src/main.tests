@@ -136,6 +136,33 @@ test "the player can read the rules between rounds" with scenarios {
   })
 }
 
+// Returns what a game prints for these lines, up to and with the prompt that it's left at.
+fn shown_after(lines: [Str], options: Str) -> Text {
+  output = play(lines.map(line => "{line}\n").join(""), options)
+  output.trim_suffix("You leave the duel unfinished.\n")
+}
+
+test "at every prompt of a duel, a command that plays nothing is answered" with scenarios {
+  seed = u64(each(0..2))
+  (typed, _) = rehearse(seed)
+  lines = typed.trim_end().lines()
+  aside = each("rules", "board", "depths", "A 0", "score at A99")
+  options = "--seed {seed}"
+  with_game(() => {
+    whole = shown_after(lines, options)
+    for count in 0..lines.size {
+      before = shown_after(lines[..count], options)
+      prompt = before.trim_end().cut_last('\n').1 else panic("a prompt follows the rules")
+      after = whole[before.size..]
+
+      // The answer comes first, then the same prompt, and then the duel goes on as it would have.
+      output = shown_after(lines[..count] + [aside] + lines[count..], options)
+      expect output.starts_with(before) and output.ends_with("\n{prompt}\n{after}")
+      expect not output[before.size..].trim_suffix("{prompt}\n{after}").is_blank()
+    }
+  })
+}
+
 test "a topple reveals the depths, the computer's numbers and a way out" with scenarios {
   with_game(() => {
     output = play("call A at A1\nA 3\n")
