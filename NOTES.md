@@ -30,4 +30,6 @@ SPEC.md is a short brief, so these were decided here. The owner may want them ot
 - An overflow's depth is 6, since the seventh frame never gets onto the stack.
 - The prediction for your own run is shown only once you can no longer take the move back.
 - Commands ignore capitals, brackets, commas and the word "at", so `B(7)` and `b7` both run B.
+- Between rounds, `rules` and `quit` work, and any other command is told that the round is over.
+  An empty line, or any other that isn't a command, starts the next round.
 - The end of the input acts as `quit`, which exits with 0. A bad option or unreadable input exits with 2.

@@ -48,8 +48,19 @@ pub fn Session.play_duel(edit self) {
       return Console.print("\n{screen.duel_result(series, champion)}")
     }
 
-    // Without a pause, the next deal would scroll this round's ending away.
-    if @read_command("\nPress Enter for the next round.") == :quit { fail Left {} }
+    @pause()
+  }
+}
+
+// Without a pause, the next deal would scroll this round's ending away.
+fn Session.pause(edit self) {
+  while @read_command("\nPress Enter for the next round.") is some(typed) {
+    match typed {
+      :insert(_, _) | :run(_, _) | :back | :board | :depths =>
+        Console.print(screen.refusal(:round_is_over))
+      :rules => Console.print(screen.rules)
+      :quit => fail Left {}
+    }
   }
 }
 
