@@ -9,6 +9,7 @@ test "a run can be written in several ways" {
 }
 
 expect parse("shrink2 c1") == :insert(:shrink(2), Place { routine: :c, line: 0 })
+expect parse("B[7]") == :run(:b, 7)
 expect parse("QUIT") == :quit and parse("help") == :rules and parse("back") == :back
 
 test "other lines aren't commands" {
