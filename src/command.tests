@@ -1,3 +1,5 @@
+import ./outcome { Number }
+
 test "a card and a place read back as they're shown" (card: Card, routine: Routine, line: u8) {
   place = Place { routine, line }
   expect parse("{card} at {place}") == :insert(card, place)
@@ -6,6 +8,18 @@ test "a card and a place read back as they're shown" (card: Card, routine: Routi
 
 test "a run can be written in several ways" {
   expect parse(each("B 7", "b7", "B(7)", "run b 7", "  Run B, 7\t")) == :run(:b, 7)
+}
+
+test "capitals, brackets, commas and the word at never change a command" (
+  card: Card,
+  routine: Routine,
+  number: Number,
+) {
+  (opening, closing) = each(("(", ")"), ("[", "]"), ("\{", "}"), (",", ","), ("at ", " AT"))
+  for line in ["{card} {routine} {number}", "{routine} {number}", "back", "quit"] {
+    dressed = line.words().map(word => "{opening}{word.upper_ascii()}{closing}").join(" ")
+    expect parse(line) is not none and parse(dressed) == parse(line)
+  }
 }
 
 expect parse("shrink2 c1") == :insert(:shrink(2), Place { routine: :c, line: 0 })
