@@ -1,4 +1,4 @@
-// Reads the lines that a player types. Capitals and spaces don't matter, nor do brackets or commas.
+// Reads the lines that a player types. Capitals, extra spaces, brackets and commas don't matter.
 import ./program { Amount, Card, Place, Routine }
 
 pub type Command = insert(Card, Place) | run(Routine, Int) | back | board | depths | rules | quit
@@ -36,7 +36,8 @@ fn separate(line: Str) -> Text {
   var spaced = "", was_digit = false
   for char in line.chars {
     if char.is_digit() != was_digit { spaced.push(' ') }
-    spaced.push_char(if char is '(' | ')' | ',' { ' ' } else { char.lower_ascii() })
+    is_ignored = char is '(' | ')' | '[' | ']' | '{' | '}' | ','
+    spaced.push_char(if is_ignored { ' ' } else { char.lower_ascii() })
     was_digit = char.is_digit()
   }
 
