@@ -17,6 +17,11 @@ fn main() -> u8 {
   // recurses just once for each of a run's six frames.
   claim never panics except ["deep recursion"]
 
+  // Each move is asked for in practice mode just if --practice was given.
+  claim before Session.ask_move(game) {
+    last cli.read<Options> returned options and game.is_practice == options.practice
+  }
+
   options = cli.read<Options>("topple") catch e { return cli.report(e) }
   seed = options.seed else u64(Random.below(1_000_000))
   Console.print("{screen.rules}\n\nTo get these deals again, use --seed {seed}.")

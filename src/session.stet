@@ -15,7 +15,7 @@ import ./screen
 // The player typed quit, or the input ended.
 pub data Left {}
 
-pub type Session { input: io.Reader, rng: Rng, is_practice: Bool }
+pub type Session { input: io.Reader, rng: Rng, pub readonly is_practice: Bool }
 
 pub fn Session.new(seed: u64, is_practice: Bool) -> Session {
   Session { input: io.stdin(), rng: random.new(seed), is_practice }
@@ -160,6 +160,8 @@ fn Session.ask_move(edit self, view: View, board: Str) -> Move {
 }
 
 fn Session.ask_insertion(edit self, view: View, board: Str) -> (Card, Place) {
+  claim before screen.depths(chart) { chart.program == view.program }
+
   loop {
     match @ask(screen.insertion_prompt(view)) {
       :insert(card, place) => {
@@ -181,6 +183,8 @@ fn Session.ask_insertion(edit self, view: View, board: Str) -> (Card, Place) {
 
 // Returns none if the player takes the card back.
 fn Session.ask_run(edit self, view: View, card: Card, place: Place) -> Move? {
+  claim before screen.depths(chart) { chart.program == view.program.with_card(card, place) }
+
   program = view.program.with_card(card, place)
   Console.print(screen.listing(program))
   loop {
