@@ -151,6 +151,14 @@ fn Session.ask_move(edit self, view: View, board: Str) -> Move {
   claim if succeeds { is_legal(view.program, view.hand, result) }
   claim before screen.depths(_) { old @is_practice }
 
+  // The move is made of the two answers, and the player is only asked again after taking it back.
+  claim before Session.ask_run(_, _, card, place) {
+    last Session.ask_insertion returned typed and typed == (card, place)
+  }
+
+  claim before Session.ask_insertion { not (last Session.ask_run returned some(_)) }
+  claim if succeeds { last Session.ask_run returned some(move) and result == move }
+
   Console.print("\n--- Your turn ---")
   loop {
     Console.print(board)
@@ -161,6 +169,17 @@ fn Session.ask_move(edit self, view: View, board: Str) -> Move {
 
 fn Session.ask_insertion(edit self, view: View, board: Str) -> (Card, Place) {
   claim before screen.depths(chart) { chart.program == view.program }
+
+  // The first legal insertion that's typed is the one that's taken.
+  claim before Session.ask {
+    not (last Session.ask returned :insert(card, place)
+      and view.hand.cards.has(card)
+      and view.program.has_place(place))
+  }
+
+  claim if succeeds {
+    last Session.ask returned :insert(card, place) and result == (card, place)
+  }
 
   loop {
     match @ask(screen.insertion_prompt(view)) {
@@ -184,6 +203,19 @@ fn Session.ask_insertion(edit self, view: View, board: Str) -> (Card, Place) {
 // Returns none if the player takes the card back.
 fn Session.ask_run(edit self, view: View, card: Card, place: Place) -> Move? {
   claim before screen.depths(chart) { chart.program == view.program.with_card(card, place) }
+
+  // The first run that's typed with a number from the hand is the one that's taken.
+  claim before Session.ask {
+    not (last Session.ask returned :run(_, typed) and view.hand.numbers.any(held => held == typed))
+  }
+
+  claim if succeeds {
+    last Session.ask returned typed and match result {
+      some(move) =>
+        typed == :run(move.routine, move.number) and move.card == card and move.place == place
+      none => typed == :back
+    }
+  }
 
   program = view.program.with_card(card, place)
   Console.print(screen.listing(program))
