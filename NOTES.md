@@ -8,7 +8,12 @@ SPEC.md is a short brief, so these were decided here. The owner may want them ot
 - **What does forfeiting cost?** The other player wins the round at once, whatever the points.
 - **Does the computer see your hand?** No. It knows only which numbers it hasn't seen yet.
 - **Should the seed be shown at the start?** It is, so that any game can be repeated. A player could
-  use it to play the same deal in another window, and so learn the computer's hand.
+  use it to play the same deal in another window, and so learn the computer's hand. Hiding it would
+  also call for more than the million seeds that are drawn from, which are few enough to search.
+- **Should a player always have a safe move?** There may be none, even on the second turn of a round.
+  When the computer plays itself, about three rounds in four end that way.
+- **Should a line have a greatest length?** It has none, so a huge line that's piped in can use up the
+  memory. A limit would turn that into an error.
 
 ## Rules that must always hold
 1. Every run ends: it returns, overflows the stack, or reaches the stated step limit.
@@ -28,7 +33,8 @@ SPEC.md is a short brief, so these were decided here. The owner may want them ot
   unless somebody topples, when its numbers are shown.
 - A skipped call takes a step, and so does one that overflows. Returning takes none.
 - An overflow's depth is 6, since the seventh frame never gets onto the stack.
-- The prediction for your own run is shown only once you can no longer take the move back.
+- The prediction for your own run is shown only once you can no longer take the move back. With
+  `--practice`, `depths` tells you sooner.
 - Commands ignore capitals, brackets, commas and the word "at", so `B(7)` and `b7` both run B.
 - Between rounds, `rules` and `quit` work, and any other command is told that the round is over.
   An empty line, or any other that isn't a command, starts the next round.

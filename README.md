@@ -64,8 +64,8 @@ src/meaning.stet, which says what a run means by plain recursion.
 - After an overflow, the stack is the very chain of calls that the run was in, from its own call to
   the one that had no room (src/machine.stet).
 - The computer's predicted depth is the greatest depth in the run's trace. It predicts the ending,
-  the steps and the score rightly too, though it never runs the machine (src/chart.stet). So does the
-  plan for its own move (src/computer.stet).
+  the steps and the score rightly too (src/chart.stet). So does the plan for its own move
+  (src/computer.stet).
 - For each move of either player, the prediction that's printed is made from the true outcome, and
   the report from the machine's own run (src/session.stet). Putting those into words is only tested.
 
@@ -73,6 +73,7 @@ src/meaning.stet, which says what a run means by plain recursion.
 - Each player is dealt five cards from the deck and four numbers, and no number is dealt twice.
 - The players take turns. Until a round is over, a move is accepted exactly when you hold its card
   and its number and its place exists. It costs just those two, and a refused move changes nothing.
+- Once your commands have been read, the prompts take the first legal move, just as it was read.
 - A run that returns earns its depth plus what it scored, and any other earns nothing.
 - A topple ends the round, and the other player wins. Otherwise it lasts eight turns, more points win
   it, and a tie goes to whoever went first.
@@ -88,7 +89,8 @@ src/meaning.stet, which says what a run means by plain recursion.
   out the seed, which is printed at the start, and the generator that it starts: the deals can be
   worked out from either.
 - The computer does hold all but one of the numbers that you haven't seen (src/round.stet).
-- While you choose a move, `depths` shows the chart only with `--practice` (src/session.stet).
+- While you choose a move, `depths` shows a chart only with `--practice`, and it's the chart of the
+  program as it then stands (src/main.stet, src/session.stet).
 
 **No input crashes the game** (src/main.stet). So the computer always has a move, and its chart has
 every routine and number. This leaves out running out of memory or of the native stack, and supposes
@@ -98,9 +100,11 @@ that the ordinary functions which the claims call, such as `Program.with_card`, 
 - The wording and layout of all that's printed, including the lines of a trace, a chain and the chart
   of depths. test/duels.py plays 60 duels against the built program, and checks each prediction, run
   report, listing, score and result against its own model.
-- Reading commands, and that the move which is played is the one that you typed.
-- That the limits are 6 frames and 30 steps, what's in the deck and the starting program, and that a
-  routine's name leads to its own cards and places. The proofs take these from the code.
-- That a duel reaches its end, what a topple reveals, the exit codes, and how good the traps are.
+- Reading a line as a command, and that each command gets an answer.
+- The game's numbers: 6 frames, 30 steps, five cards, four turns each and two rounds to win. The
+  proofs take these from the code, as they do the deck, the starting program, and that a routine's
+  name leads to its own cards and places.
+- That a duel reaches its end, what a topple reveals, whether you had a way out, the exit codes, and
+  how good the traps are.
 
 That the shuffle is even is left to Stet's library, and isn't tested here.
