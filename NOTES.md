@@ -1,41 +1,58 @@
 # Notes
 
 ## Open questions
-SPEC.md is a short brief, so these were decided here. The owner may want them otherwise.
-- **What stops a recursion?** A call is skipped when the counter is exactly 0. A counter can shrink
-  past 0 and miss that base case, so a trap can catch 3 and spare 4, and not just catch big numbers.
-- **Which routine may a player run?** Any of them, and not only the one that got the card.
-- **What does forfeiting cost?** The other player wins the round at once, whatever the points.
-- **Does the computer see your hand?** No. It knows only which numbers it hasn't seen yet.
-- **Should the seed be shown at the start?** It is, so that any game can be repeated. A player could
-  use it to play the same deal in another window, and so learn the computer's hand. Hiding it would
-  also call for more than the million seeds that are drawn from, which are few enough to search.
-- **Should a player always have a safe move?** There may be none, even on the second turn of a round.
-  When the computer plays itself, about three rounds in four end that way.
-- **Should a line have a greatest length?** It has none, so a huge line that's piped in can use up the
-  memory. A limit would turn that into an error.
+The ticket for `--learn` left these open, so they were decided here. The owner may want them otherwise.
+- **What does `back` do when there's nothing to undo?** It says `Insert a card first.`, with `--learn`
+  too, and doesn't show the board.
+- **Should the prompt's example follow an erasure?** It always says `at C3`, since the ticket doesn't
+  change that line. Erasing can leave C too short to have a C3, and then the example is refused, at no
+  cost, like any other place that isn't there.
 
 ## Rules that must always hold
 1. Every run ends: it returns, overflows the stack, or reaches the stated step limit.
 2. The depth that the computer predicts for a run is the depth that the run's trace shows.
 3. An overflow shows the exact chain of calls that caused it.
-4. A turn inserts one card and spends one number, both from my own hand. A move that's refused
-   costs me nothing.
-5. Whoever overflows or runs too long loses the round. Otherwise, more points win it.
-6. The computer plays fair: it doesn't look at my hand, and it follows the rules that I do.
+4. A turn inserts one card and spends one number, both from my own hand. With `--learn`, it may first
+   erase one card. A move or an erasure that's refused costs me nothing.
+5. Whoever overflows or runs too long loses the round, whatever my stars. Otherwise, more points win
+   it, and each star that I have left counts for 2.
+6. The computer plays fair: it doesn't look at my hand, and it follows the rules that I do, except
+   that it neither guesses nor erases.
 7. The computer never topples the stack when it has a safe move.
 8. During a round, I'm shown nothing of the computer's hand but the moves that it plays.
 9. Nothing that I type crashes the game.
+10. When I'm asked to guess, nothing of the run's prediction, trace or points is shown before I've
+    answered. My guess is marked right exactly when the run bears it out.
+11. My stars are this round's right guesses, less 2 for each erasure that I kept, and never fewer than 0.
+12. I'm told that I was trapped only if no turn that I could afford was safe.
 
 ## Other rules
 - You go first in rounds 1 and 3, and the computer in round 2. A tied round goes to whoever went first.
 - Each round has a new deal. No cards are drawn during it, and the computer's hand stays hidden
   unless somebody topples, when its numbers are shown.
+- The seed is shown at the start, though the computer's hand can be worked out from it.
+- A player may have no safe move, even on the second turn of a round.
 - A skipped call takes a step, and so does one that overflows. Returning takes none.
 - An overflow's depth is 6, since the seventh frame never gets onto the stack.
 - The prediction for your own run is shown only once you can no longer take the move back. With
   `--practice`, `depths` tells you sooner.
-- Commands ignore capitals, brackets, commas and the word "at", so `B(7)` and `b7` both run B.
+- Commands and guesses ignore capitals, brackets, commas and the word "at", so `B(7)` and `b7` both
+  run B. A line has no greatest length.
 - Between rounds, `rules` and `quit` work, and any other command is told that the round is over.
   An empty line, or any other that isn't a command, starts the next round.
 - The end of the input acts as `quit`, which exits with 0. A bad option or unreadable input exits with 2.
+
+With `--learn`:
+- The deals, and how the computer chooses, are the same as without it.
+- You're asked to guess before each run, once its move is fixed. The computer's move is listed first.
+  There `rules` and `quit` work, `board` lists the program, and anything else gets `Guess first.`
+- A number is right only for a run that returns, so 6 is wrong for an overflow.
+- You aren't asked about your own run if `depths` showed you a chart in that turn, even before `back`.
+- A finished or abandoned duel ends with how many of its guesses were right. Passes aren't counted.
+- The board's points leave out your stars. If nobody topples, the result says what they add, even 0.
+- `erase B2` is a command only with `--learn`. Any card may go, even a routine's only one.
+- An erasure is refused for the first of these that applies: you've inserted, you've already erased
+  in this turn, there's no card there, or you have fewer than 2 stars.
+- `back` undoes the whole turn so far, returns its stars and shows the board.
+- A way out is judged from the program and the stars that your turn began with. It erases only if no
+  other move was safe, and then at the first place that helps, going down A, then B, then C.
