@@ -24,6 +24,38 @@ pub fn Outcome.points(self) -> Int {
   if @topples() { 0 } else { @depth + @scored }
 }
 
+// What a player may say of a run: that it returns having reached a depth, overflows or is too long.
+pub type Guess = depth(Int) | over | long
+
+pub Guess is Shown {
+  fn text(self) -> Text {
+    match self {
+      :depth(depth) => "{depth}"
+      :over => "over"
+      :long => "long"
+    }
+  }
+}
+
+// The one guess that's right.
+pub fn Outcome.answer(self) -> Guess {
+  claim every guess: Guess { (guess == result) == bears_out(self, guess) }
+
+  match @ending {
+    :returned => :depth(@depth)
+    :overflowed => :over
+    :out_of_steps => :long
+  }
+}
+
+pub spec fn bears_out(outcome: Outcome, guess: Guess) -> Bool {
+  match guess {
+    :depth(depth) => outcome.ending == :returned and outcome.depth == depth
+    :over => outcome.ending == :overflowed
+    :long => outcome.ending == :out_of_steps
+  }
+}
+
 // A run that returns earns its depth and what it scored. Any other earns nothing.
 pub spec fn points_for(outcome: Outcome) -> Int {
   match outcome.ending {

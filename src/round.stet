@@ -3,11 +3,14 @@ part proofs/round
 
 import random { Rng }
 import ./machine { Run }
-import ./outcome { Number, Outcome, highest_number, points_for, stack_limit, step_limit }
+import ./outcome {
+  Guess, Number, Outcome, bears_out, highest_number, points_for, stack_limit, step_limit,
+}
 import ./program { Card, Place, Program, Routine }
 
 pub const cards_each = 5
 pub const turns_each = 4  // A player is dealt one number for each turn.
+pub const points_per_star = 2
 
 pub const deck: List<Card> = List.filled(4, Card.score)
   + List.filled(4, Card.shrink(1))
@@ -29,7 +32,8 @@ pub data Hand { cards: List<Card>, numbers: List<Number> }
 // Inserts `card` at `place`, and then runs `routine` with `number`.
 pub data Move { card: Card, place: Place, routine: Routine, number: Number }
 
-pub data Turn { player: Player, move: Move, outcome: Outcome }
+// `guess` is what the human said of the run, whoever's it was.
+pub data Turn { player: Player, move: Move, outcome: Outcome, guess: Guess? }
 
 pub type Refusal = round_is_over | no_such_card(Card) | no_such_place(Place) | no_such_number(Int)
 
@@ -40,6 +44,7 @@ pub type Round {
   pub readonly program: Program,
   pub readonly first: Player,
   pub readonly turns: List<Turn>,
+  pub readonly stars: Size = 0,  // Only the human has any.
   hands: [Hand; 2],
 }
   // The players take turns, starting with the first, and nobody moves after a topple.
@@ -51,6 +56,9 @@ pub type Round {
   claim every turn in @turns {
     1 <= turn.outcome.depth <= stack_limit and 0 <= turn.outcome.scored <= step_limit
   }
+
+  // The stars are this round's right guesses.
+  claim @stars == @turns.count(turn => turn.guess is some(guess) and bears_out(turn.outcome, guess))
 
   // A hand has what was dealt, less a card and a number for each of its player's turns.
   claim every player: Player {
@@ -137,6 +145,20 @@ spec fn earned(turns: [Turn], player: Player) -> Int {
   turns.sum(turn => if turn.player == player { points_for(turn.outcome) } else { 0 })
 }
 
+pub fn Round.star_points(self) -> Int { @stars * points_per_star }
+
+// The points that decide a round in which nobody topples.
+pub fn Round.total(self, player: Player) -> Int {
+  claim never panics
+  claim result == earned_with_stars(self, player)
+
+  @points(player) + if player == :human { @star_points() } else { 0 }
+}
+
+spec fn earned_with_stars(round: Round, player: Player) -> Int {
+  earned(round.turns, player) + if player == :human { 2 * round.stars } else { 0 }
+}
+
 pub fn Round.toppler(self) -> Player? {
   // Nobody is blamed for a topple but a player whose own run failed to return.
   claim (result is none) == @turns.all(turn => turn.outcome.ending == :returned)
@@ -155,13 +177,13 @@ pub fn Round.winner(self) -> Player? {
     == (@turns.size < 2 * turns_each and @turns.all(turn => turn.outcome.ending == :returned))
   claim if @toppler() is some(loser) { result is some(player) and player != loser }
   claim if @toppler() is none and result is some(player) {
-    (own, others) = (earned(@turns, player), earned(@turns, player.other()))
+    (own, others) = (earned_with_stars(self, player), earned_with_stars(self, player.other()))
     own > others or (own == others and player == @first)
   }
 
   if @toppler() is some(loser) { return loser.other() }
   if @turns.size < 2 * turns_each { return none }
-  if @points(@first) >= @points(@first.other()) { @first } else { @first.other() }
+  if @total(@first) >= @total(@first.other()) { @first } else { @first.other() }
 }
 
 pub fn View.check_insertion(self, card: Card, place: Place) {
@@ -178,7 +200,7 @@ pub spec fn is_legal(program: Program, hand: Hand, move: Move) -> Bool {
 }
 
 // Makes a move for whoever's turn it is. Both players' moves come through here.
-pub fn Round.play(edit self, move: Move) -> Run {
+pub fn Round.play(edit self, move: Move, guess: Guess? = none) -> Run {
   spec mover = (old self).to_move()
   claim succeeds
     == ((old self).winner() is none and is_legal(old @program, (old self).hand(mover), move))
@@ -187,7 +209,7 @@ pub fn Round.play(edit self, move: Move) -> Run {
   claim if succeeds {
     @program == (old @program).with_card(move.card, move.place)
       and result == machine.run(@program, move.routine, move.number)
-      and @turns == old @turns + [Turn { player: mover, move, outcome: result.outcome }]
+      and @turns == old @turns + [Turn { player: mover, move, outcome: result.outcome, guess }]
   }
 
   // The mover pays that card and that number, and nothing else leaves either hand.
@@ -208,7 +230,8 @@ pub fn Round.play(edit self, move: Move) -> Run {
   spend(edit hand.numbers, move.number)
   @program = @program.with_card(move.card, move.place)
   run = machine.run(@program, move.routine, move.number)
-  @turns.push(Turn { player, move, outcome: run.outcome })
+  @turns.push(Turn { player, move, outcome: run.outcome, guess })
+  if guess == run.outcome.answer() { @stars += 1 }
   run
 }
 

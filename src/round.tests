@@ -1,4 +1,4 @@
-import ./samples { by_twos, program_of }
+import ./samples { by_twos, doubling, program_of }
 
 // The human goes first, and each player holds five score cards.
 fn round_of(program: Program, human: [Number], computer: [Number]) -> Round {
@@ -72,4 +72,41 @@ test "with no topple, more points win, and a tie goes to the first player" {
   expect round.winner() is none and round.view(:computer).is_last_turn
   _ = round.play(run_a(last))
   expect round.points(:human) - round.points(:computer) == lead and round.winner() == winner
+}
+
+test "only the guess that the run bears out earns a star" {
+  (program, number, answer) = each(
+    (by_twos(), Number(6), Guess.depth(3)),
+    (program_of([:shrink(1), :call(:a)]), Number(6), Guess.depth(6)),
+    (by_twos(), Number(1), Guess.over),
+    (doubling(), Number(4), Guess.long),
+  )
+
+  guess = each(Guess.depth(3), Guess.depth(4), Guess.depth(6), Guess.over, Guess.long)
+  var round = round_of(program, [1, 4, 6, 8], [2, 3, 5, 7])
+  _ = round.play(run_a(number), guess)
+  expect round.stars == if guess == answer { 1 } else { 0 }
+}
+
+test "each star adds 2 points before the winner or a tie is decided" {
+  (stars, winner) = each((0, Player.computer), (1, Player.computer), (2, Player.human))
+
+  // The human's runs earn 1 + 2 + 3 + 4 points, and the computer's 5 + 6 + 1 + 2. The stars come
+  // from the last runs.
+  var round = round_of(program_of([:shrink(1), :call(:a)]), [1, 2, 3, 4], [5, 6, 7, 8])
+  for number in [1, 5, 2, 6, 3] { _ = round.play(run_a(number)) }
+  _ = round.play(Move { ..run_a(7), routine: :b })
+  _ = round.play(run_a(4), if stars == 2 { Guess.depth(4) } else { none })
+  last = Move { card: :score, place: Place { routine: :b, line: 0 }, routine: :b, number: 8 }
+  _ = round.play(last, if stars > 0 { Guess.depth(1) } else { none })
+  expect round.points(:human) == 10 and round.total(:human) == 10 + 2 * stars
+  expect round.total(:computer) == 14 and round.winner() == winner
+}
+
+test "stars never excuse a topple" {
+  var round = round_of(by_twos(), [1, 4, 6, 8], [2, 3, 5, 7])
+  _ = round.play(run_a(8), :depth(4))
+  _ = round.play(run_a(2), :depth(1))
+  _ = round.play(run_a(1), :over)
+  expect round.stars == 3 and round.winner() == :computer
 }

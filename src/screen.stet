@@ -115,7 +115,7 @@ pub fn board(state: Round) -> Text {
   """
     {listing(view.program)}
 
-    Points: {round_points(state)}
+    Points: you {state.points(:human)}, computer {state.points(:computer)}
     Your cards:   {view.hand.cards.map(card => "{card}").join(", ")}
     Your numbers: {numbers(view.hand.numbers)}   (the computer holds all but one of {numbers(view.unseen)})
     """
@@ -130,7 +130,7 @@ pub proof fn computers_hand_is_not_shown(one: Round, another: Round, winner: Pla
 }
 
 fn round_points(state: Round) -> Text {
-  "you {state.points(:human)}, computer {state.points(:computer)}"
+  "you {state.total(:human)}, computer {state.total(:computer)}"
 }
 
 fn numbers(held: [Number]) -> Text { held.map(number => "{number}").join(" ") }
@@ -177,7 +177,7 @@ pub fn round_result(state: Round, winner: Player) -> Text {
 }
 
 fn tie_note(state: Round) -> Str {
-  if state.points(:human) == state.points(:computer) {
+  if state.total(:human) == state.total(:computer) {
     " (a tie goes to the first player)"
   } else {
     ""
@@ -203,14 +203,9 @@ fn rounds_won(series: Duel) -> Text {
 pub fn depths(predictions: Chart) -> Text {
   var lines: List<Text> = ["Depths for this program:", chart_row("n", number => "{number}")]
   for routine in Routine.all {
-    lines.push(chart_row(routine.letter, number => {
-      predicted = predictions.predict(routine, number)
-      match predicted.ending {
-        :returned => "{predicted.depth}"
-        :overflowed => "over"
-        :out_of_steps => "long"
-      }
-    }))
+    lines.push(
+      chart_row(routine.letter, number => "{predictions.predict(routine, number).answer()}")
+    )
   }
 
   lines.join("\n")
