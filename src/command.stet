@@ -1,12 +1,16 @@
 // Reads the lines that a player types. Capitals, extra spaces, brackets and commas don't matter.
+import ./outcome { Guess, stack_limit }
 import ./program { Amount, Card, Place, Routine }
 
 pub type Command = insert(Card, Place) | run(Routine, Int) | back | board | depths | rules | quit
 
+// What a player may type when asked how deep a run will go.
+pub type Reply = guess(Guess) | pass | board | rules | quit
+
 // Returns none for a line that isn't a command. Whether it's a legal move is for the round to say.
 pub fn parse(line: Str) -> Command? {
   spaced = separate(line)
-  words = spaced.words().filter(word => word != "at")
+  words = words_of(spaced)
   match words[..] {
     ["score", routine, number] => insertion(:score, routine, number)
     ["shrink", amount, routine, number] =>
@@ -24,12 +28,31 @@ pub fn parse(line: Str) -> Command? {
   }
 }
 
+pub fn parse_reply(line: Str) -> Reply? {
+  spaced = separate(line)
+  words = words_of(spaced)
+  match words[..] {
+    ["over"] => :guess(:over)
+    ["long"] => :guess(:long)
+    ["pass"] => :pass
+    [word] if digits(word) is some(depth) and 1 <= depth <= stack_limit => :guess(:depth(depth))
+    else => match try parse(line) {
+      :board => :board
+      :rules => :rules
+      :quit => :quit
+      :insert(_, _) | :run(_, _) | :back | :depths => none
+    }
+  }
+}
+
 fn insertion(card: Card, routine: Str, line_number: Str) -> Command? {
   line = try Size.of(try digits(line_number) - 1)
   :insert(card, Place { routine: try Routine.from_name(routine), line })
 }
 
 fn digits(word: Str) -> Size? { Size.of(try word.parse_digits(10)) }
+
+fn words_of(spaced: Str) -> List<Str> { spaced.words().filter(word => word != "at") }
 
 // Puts a line in lower case with spaces between its words, so that "B(3)" and "b3" become "b 3".
 fn separate(line: Str) -> Text {

@@ -48,4 +48,22 @@ test "other lines aren't commands" {
   ) is none
 }
 
-test "no line makes it panic" (line: Text) { _ = parse(line) }
+test "a guess reads back as it's shown, whatever its capitals" {
+  guess = each(Guess.depth(1), Guess.depth(6), Guess.over, Guess.long)
+  expect parse_reply("{guess}") == :guess(guess)
+  expect parse_reply(" ({guess}) ".upper_ascii()) == :guess(guess)
+  expect parse("{guess}") is none
+}
+
+expect parse_reply("Pass") == :pass and parse_reply("board") == :board
+expect parse_reply("help") == :rules and parse_reply("quit") == :quit
+
+test "other lines aren't replies" {
+  line = each("", "0", "7", "-3", "3 4", "3.5", "over 6", "back", "depths", "A 3", "score at A1")
+  expect parse_reply(line) is none
+}
+
+test "no line makes it panic" (line: Text) {
+  _ = parse(line)
+  _ = parse_reply(line)
+}

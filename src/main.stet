@@ -8,6 +8,7 @@ import ./session { Left, Session }
 data Options {
   seed: u64?,      // deal the same cards as in an earlier game
   practice: Bool,  // let the depths command show the computer's predictions
+  learn: Bool,     // guess how deep each run goes, to earn stars
 }
 
 Options is cli.Cli { seed as "--seed N" }
@@ -22,11 +23,16 @@ fn main() -> u8 {
     last cli.read<Options> returned options and game.is_practice == options.practice
   }
 
+  // Each round is played by the rules of --learn just if it was given.
+  claim before Session.play_round(game) {
+    last cli.read<Options> returned options and game.is_learning == options.learn
+  }
+
   options = cli.read<Options>("topple") catch e { return cli.report(e) }
   seed = options.seed else u64(Random.below(1_000_000))
-  Console.print("{screen.rules}\n\nTo get these deals again, use --seed {seed}.")
+  Console.print("{screen.rules(options.learn)}\n\nTo get these deals again, use --seed {seed}.")
 
-  var game = Session.new(seed, options.practice)
+  var game = Session.new(seed, options.practice, options.learn)
   game.play_duel() catch e {
     match e {
       Left(_) => Console.print("You leave the duel unfinished.")

@@ -87,8 +87,8 @@ test "a wrong option is refused" with scenarios {
 }
 
 // Plays a duel in which the human thinks as the computer does. Returns what the human would type,
-// and each round's winner.
-fn rehearse(seed: u64) -> (Text, List<Player>) {
+// with `reply` before each run, and each round's winner.
+fn rehearse(seed: u64, reply: Str = "") -> (Text, List<Player>) {
   var rng = random.new(seed), typed = "", winners = List<Player>()
   for first in [Player.human, :computer, :human] {
     var state = Round.deal(first, edit rng)
@@ -98,6 +98,7 @@ fn rehearse(seed: u64) -> (Text, List<Player>) {
         typed.add("{move.card} at {move.place}\n{move.routine} {move.number}\n")
       }
 
+      typed.add(reply)
       _ = state.play(move)
     }
 
@@ -237,4 +238,54 @@ test "no prediction is shown while the move can be taken back" with scenarios {
   with_game(() => {
     expect not play("call A at A1\nboard\nA 4\nback\nscore at A1\n").contains("predicts")
   })
+}
+
+const learning = "--seed 1 --learn"
+
+test "a guess is marked straight after the run's report" with scenarios {
+  (guess, verdict) = each(
+    ("3", "Right! Your stars: 1.\n"),
+    ("4", "You guessed 4, but the answer was 3.\n"),
+    ("Long", "You guessed long, but the answer was 3.\n"),
+    ("pass", ""),
+  )
+
+  with_game(() => {
+    output = play("score at A1\nA 3\n{guess}\n", learning)
+    expect output.contains("= 5 points.\n{verdict}\n--- The computer plays")
+  })
+}
+
+test "nothing of either player's run is shown until the question is answered" with scenarios {
+  (input, runs) = each(("score at A1\nA 3\n", 0), ("score at A1\nA 3\npass\n", 1))
+  ending = each("", "quit\n3\n")
+  with_game(() => {
+    output = play("{input}back\ndepths\n7\n\nboard\nrules\n{ending}", "{learning} --practice")
+    expect output.count("Guess first.") == 4 and output.count("A right guess earns") == 2
+    expect output.count("predicts") == runs and output.count("step  stack") == runs
+    expect output.count("Points: ") == 1 and not output.contains("Depths for")
+  })
+}
+
+test "each round starts with no stars" with scenarios {
+  with_game(() => {
+    output = play("call A at A1\nA 3\nover\n\npass\n", learning)
+    expect output.contains("Right! Your stars: 1.") and output.count("Your stars:   0") == 2
+    expect not output.contains("Your stars add")
+  })
+}
+
+test "a player who always passes plays the same duel as without --learn" with scenarios {
+  seed = u64(each(0..8))
+  with_game(() => {
+    usual = play(rehearse(seed).0, "--seed {seed}")
+    output = play(rehearse(seed, "pass\n").0, "--seed {seed} --learn")
+    expect runs_and_results(output) == runs_and_results(usual)
+    expect output.count("How deep will") == usual.count("predicts")
+    expect output.count("\nYour stars add 0 points.\nNobody") == usual.count("Nobody toppled")
+  })
+}
+
+fn runs_and_results(output: Str) -> List<Str> {
+  output.lines().filter(line => ["plays", "predicts", "#", "win"].any(word => line.contains(word)))
 }

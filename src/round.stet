@@ -38,7 +38,15 @@ pub data Turn { player: Player, move: Move, outcome: Outcome, guess: Guess? }
 pub type Refusal = round_is_over | no_such_card(Card) | no_such_place(Place) | no_such_number(Int)
 
 // All that one player may know. The other player's numbers are among `unseen`.
-pub data View { program: Program, hand: Hand, unseen: List<Number>, is_last_turn: Bool }
+pub data View {
+  program: Program,
+  hand: Hand,
+  unseen: List<Number>,
+  is_last_turn: Bool,
+  points: Int = 0,
+  other_points: Int = 0,
+  stars: Size = 0,
+}
 
 pub type Round {
   pub readonly program: Program,
@@ -101,6 +109,7 @@ pub fn Round.hand(self, player: Player) -> read Hand { @hands[Int(player)] }
 
 pub fn Round.view(self, player: Player) -> View {
   claim result.program == @program and result.hand == @hand(player)
+  claim result.stars == if player == :human { @stars } else { 0 }
 
   // The other player holds all but one of the unseen numbers, as the board says.
   claim every number in @hand(player.other()).numbers { result.unseen.has(number) }
@@ -112,7 +121,15 @@ pub fn Round.view(self, player: Player) -> View {
   })
 
   proof unseen_numbers(self, player)
-  View { program: @program, hand, unseen, is_last_turn: @turns.size == 2 * turns_each - 1 }
+  View {
+    program: @program,
+    hand,
+    unseen,
+    is_last_turn: @turns.size == 2 * turns_each - 1,
+    points: @points(player),
+    other_points: @points(player.other()),
+    stars: if player == :human { @stars } else { 0 },
+  }
 }
 
 // A view gives away nothing about the other player's hand.

@@ -3,9 +3,9 @@ import ./chart { Chart }
 import ./computer { Plan }
 import ./duel { Duel, wins_needed }
 import ./machine { Frame, Run, Step }
-import ./outcome { Number, Outcome, highest_number, stack_limit, step_limit }
+import ./outcome { Guess, Number, Outcome, highest_number, stack_limit, step_limit }
 import ./program { Place, Program, Routine }
-import ./round { Move, Player, Refusal, Round, View, all_numbers, turns_each }
+import ./round { Move, Player, Refusal, Round, View, all_numbers, points_per_star, turns_each }
 
 const column_width = 18
 
@@ -84,7 +84,11 @@ fn chain(program: Program, stack: [Frame]) -> Text {
   lines.join("\n")
 }
 
-pub const rules = """
+pub fn rules(is_learning: Bool) -> Text {
+  if is_learning { "{usual_rules}\n\n{learning_rules}" } else { usual_rules }
+}
+
+const usual_rules = """
   WHO TOPPLES THE STACK
   You and the computer build one program. On your turn, insert a card anywhere
   in it. Then spend one of your numbers to run any routine, with that as its n.
@@ -109,24 +113,35 @@ pub const rules = """
     board, rules, quit
   """
 
+const learning_rules = """
+  Before each run, yours or the computer's, guess its depth if it returns, or
+  else say over (it overflows) or long (it runs too long). A right guess earns
+  you a star. If nobody topples, each star that you have left adds {points_per_star} points.
+  """
+
 // What the human needs for a turn.
-pub fn board(state: Round) -> Text {
-  view = state.view(:human)
+pub fn board(view: View, is_learning: Bool) -> Text {
+  stars = if is_learning { "\nYour stars:   {view.stars}" } else { "" }
   """
     {listing(view.program)}
 
-    Points: you {state.points(:human)}, computer {state.points(:computer)}
+    Points: you {view.points}, computer {view.other_points}
     Your cards:   {view.hand.cards.map(card => "{card}").join(", ")}
-    Your numbers: {numbers(view.hand.numbers)}   (the computer holds all but one of {numbers(view.unseen)})
+    Your numbers: {numbers(view.hand.numbers)}   (the computer holds all but one of {numbers(view.unseen)}){stars}
     """
 }
 
 // Two rounds that differ only in the computer's hand look the same to the human.
-pub proof fn computers_hand_is_not_shown(one: Round, another: Round, winner: Player) {
+pub proof fn computers_hand_is_not_shown(
+  one: Round,
+  another: Round,
+  winner: Player,
+  is_learning: Bool,
+) {
   require one.program == another.program and one.turns == another.turns
   require one.first == another.first and one.hand(:human) == another.hand(:human)
-  claim board(one) == board(another)
-  claim round_result(one, winner) == round_result(another, winner)
+  claim board(one.view(:human), is_learning) == board(another.view(:human), is_learning)
+  claim round_result(one, winner, is_learning) == round_result(another, winner, is_learning)
 }
 
 fn round_points(state: Round) -> Text {
@@ -141,6 +156,15 @@ pub fn insertion_prompt(view: View) -> Text {
 
 pub fn run_prompt(view: View) -> Text {
   "Run which routine, with which number? For example: A {view.hand.numbers[0]} (or back)"
+}
+
+pub fn guess_prompt(move: Move) -> Text {
+  "How deep will {move.routine}({move.number}) go? Type 1 to {stack_limit}, over, long or pass."
+}
+
+pub fn verdict(guess: Guess, outcome: Outcome, stars: Int) -> Text {
+  if guess == outcome.answer() { return "Right! Your stars: {stars}." }
+  "You guessed {guess}, but the answer was {outcome.answer()}."
 }
 
 pub fn refusal(reason: Refusal) -> Text {
@@ -166,7 +190,12 @@ pub fn prediction(move: Move, predicted: Outcome) -> Text {
   "The computer predicts that {move.routine}({move.number}) will reach depth {predicted.depth} and {ending}."
 }
 
-pub fn round_result(state: Round, winner: Player) -> Text {
+pub fn round_result(state: Round, winner: Player, is_learning: Bool) -> Text {
+  if not is_learning or state.toppler() is not none { return who_won(state, winner) }
+  "Your stars add {points(state.star_points())}.\n{who_won(state, winner)}"
+}
+
+fn who_won(state: Round, winner: Player) -> Text {
   match (state.toppler(), winner) {
     (some(_), :human) => "The computer forfeits, so you win the round!"
     (some(_), :computer) => "You forfeit, so the computer wins the round."

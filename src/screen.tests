@@ -86,6 +86,7 @@ test "a player with no safe move is told so" {
 }
 
 test "the rules state both limits, and fit in 80 columns" {
-  expect rules.contains("6 frames") and rules.contains("30 steps")
-  expect rules.lines().all(line => line.size <= 80)
+  text = rules(each(false, true))
+  expect text.contains("6 frames") and text.contains("30 steps")
+  expect text.lines().all(line => line.size <= 80)
 }

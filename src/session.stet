@@ -7,7 +7,7 @@ import ./computer
 import ./duel { Duel, wins_needed }
 import ./machine
 import ./meaning { course_of, whole_run }
-import ./outcome { Outcome }
+import ./outcome { Guess, Outcome }
 import ./program { Card, Place, Program }
 import ./round { Move, Player, Round, View, is_legal, turns_each }
 import ./screen
@@ -15,10 +15,15 @@ import ./screen
 // The player typed quit, or the input ended.
 pub data Left {}
 
-pub type Session { input: io.Reader, rng: Rng, pub readonly is_practice: Bool }
+pub type Session {
+  input: io.Reader,
+  rng: Rng,
+  pub readonly is_practice: Bool,
+  pub readonly is_learning: Bool,
+}
 
-pub fn Session.new(seed: u64, is_practice: Bool) -> Session {
-  Session { input: io.stdin(), rng: random.new(seed), is_practice }
+pub fn Session.new(seed: u64, is_practice: Bool, is_learning: Bool) -> Session {
+  Session { input: io.stdin(), rng: random.new(seed), is_practice, is_learning }
 }
 
 pub fn Session.play_duel(edit self) {
@@ -58,7 +63,7 @@ fn Session.pause(edit self) {
     match typed {
       :insert(_, _) | :run(_, _) | :back | :board | :depths =>
         Console.print(screen.refusal(:round_is_over))
-      :rules => Console.print(screen.rules)
+      :rules => Console.print(screen.rules(@is_learning))
       :quit => fail Left {}
     }
   }
@@ -66,66 +71,82 @@ fn Session.pause(edit self) {
 
 fn Session.play_round(edit self, first: Player) -> Player {
   // Until the round is over, only the turns print anything.
-  claim never uses Stdout except [Session.human_turn, computer_turn, show_ending]
+  claim never uses Stdout except [Session.human_turn, Session.computer_turn, show_ending]
   claim before show_ending(state, winner) { state.first == first and state.winner() == winner }
   claim if succeeds { last show_ending(_, winner) returned _ and result == winner }
 
   var state = Round.deal(first, edit @rng)
   loop {
     if state.winner() is some(winner) {
-      show_ending(state, winner)
+      show_ending(state, winner, @is_learning)
       return winner
     }
 
     match state.to_move() {
       :human => @human_turn(edit state)
-      :computer => computer_turn(edit state)
+      :computer => @computer_turn(edit state)
     }
   }
 }
 
-fn show_ending(state: Round, winner: Player) {
+fn show_ending(state: Round, winner: Player, is_learning: Bool) {
   // The computer's numbers are laid open only after a topple.
   claim if state.toppler() is none {
-    io.printed() == "\n{screen.round_result(state, winner)}\n".bytes
+    io.printed() == "\n{screen.round_result(state, winner, is_learning)}\n".bytes
   }
 
   if state.toppler() is not none { Console.print("\n{screen.post_mortem(state)}") }
-  Console.print("\n{screen.round_result(state, winner)}")
+  Console.print("\n{screen.round_result(state, winner, is_learning)}")
 }
 
-fn computer_turn(edit state: Round) {
+fn Session.computer_turn(edit self, edit state: Round) {
   proved require is_turn_of(state, :computer)
 
   // The computer plays what it chose from its own view, and says so.
   claim before computer.choose(view) { view == (old state).view(:computer) }
   claim before Round.play(_, move) { last computer.choose returned plan and move == plan.move }
-  claim last Round.play(_, move) returned _
-    and io.printed()
-      == "\n--- The computer plays {screen.move_text(move)} ---\n".bytes
-        + account_of(state.program, move).bytes
+  claim never uses Stdout except [announce, Session.ask_guess, play_and_show]
+  claim before announce(program, move, is_listed) {
+    last computer.choose returned plan
+      and move == plan.move
+      and program == (old state).program.with_card(move.card, move.place)
+      and is_listed == old @is_learning
+  }
+
+  claim before play_and_show { announce.calls.size == 1 }
+  claim if succeeds { play_and_show.calls.size == 1 }
+  claim if not old @is_learning { succeeds and Session.ask_guess never called }
 
   plan = computer.choose(state.view(:computer))
-  Console.print("\n--- The computer plays {screen.move_text(plan.move)} ---")
-  play_and_show(edit state, plan.move, plan.predicted)
+  program = state.program.with_card(plan.move.card, plan.move.place)
+  announce(program, plan.move, @is_learning)
+  guess = if @is_learning { @ask_guess(program, plan.move) } else { none }
+  play_and_show(edit state, plan.move, plan.predicted, guess)
+}
+
+fn announce(program: Program, move: Move, is_listed: Bool) {
+  claim io.printed()
+    == "\n--- The computer plays {screen.move_text(move)} ---\n".bytes
+      + if is_listed { "{screen.listing(program)}\n".bytes } else { [] }
+
+  Console.print("\n--- The computer plays {screen.move_text(move)} ---")
+  if is_listed { Console.print(screen.listing(program)) }
 }
 
 fn Session.human_turn(edit self, edit state: Round) {
   proved require is_turn_of(state, :human)
 
   // The human is asked with only the human's own view to hand, and the answer is what's played.
-  claim never uses Stdout except [Session.ask_move, play_and_show, show_way_out]
-  claim before Session.ask_move(_, view, board) {
-    view == (old state).view(:human) and board == screen.board(old state)
-  }
-
+  claim never uses Stdout except [Session.ask_move, Session.ask_guess, play_and_show, show_way_out]
+  claim before Session.ask_move(_, view) { view == (old state).view(:human) }
   claim before Round.play(_, move) { last Session.ask_move returned asked and move == asked }
   claim before show_way_out(view) { view == (old state).view(:human) }
 
   view = state.view(:human)
-  move = @ask_move(view, screen.board(state))
-  predictions = Chart.of(view.program.with_card(move.card, move.place))
-  play_and_show(edit state, move, predictions.predict(move.routine, move.number))
+  move = @ask_move(view)
+  program = view.program.with_card(move.card, move.place)
+  guess = if @is_learning { @ask_guess(program, move) } else { none }
+  play_and_show(edit state, move, Chart.of(program).predict(move.routine, move.number), guess)
   if state.toppler() is not none { show_way_out(view) }
 }
 
@@ -135,19 +156,36 @@ fn show_way_out(view: View) {
   Console.print(screen.way_out(computer.choose(view)))
 }
 
-fn play_and_show(edit state: Round, move: Move, predicted: Outcome) {
+fn play_and_show(edit state: Round, move: Move, predicted: Outcome, guess: Guess?) {
   proved require state.program.has_place(move.place)
   proved require course_of(predicted)
     == whole_run(state.program.with_card(move.card, move.place), move.routine, move.number)
-  claim io.printed() == account_of(state.program, move).bytes
+  claim io.printed() == account_of(state.program, move, guess, state.stars).bytes
 
   Console.print(screen.prediction(move, predicted))
-  run = state.play(move) catch _ { panic("each move is checked before it's played") }
+  run = state.play(move, guess) catch _ { panic("each move is checked before it's played") }
   Console.print(screen.run_report(state.program, run))
+  if guess is some(made) {
+    Console.print(screen.verdict(made, run.outcome, state.stars))
+  }
+}
+
+// Returns none for a pass. `program` already has the move's card in it.
+fn Session.ask_guess(edit self, program: Program, move: Move) -> Guess? {
+  loop {
+    match command.parse_reply(@read_line(screen.guess_prompt(move))) {
+      some(:guess(guess)) => return guess
+      some(:pass) => return none
+      some(:board) => Console.print(screen.listing(program))
+      some(:rules) => Console.print(screen.rules(@is_learning))
+      some(:quit) => fail Left {}
+      none => Console.print("Guess first.")
+    }
+  }
 }
 
 // This isn't given the Round, so nothing that it prints can come from the computer's hand.
-fn Session.ask_move(edit self, view: View, board: Str) -> Move {
+fn Session.ask_move(edit self, view: View) -> Move {
   claim if succeeds { is_legal(view.program, view.hand, result) }
   claim before screen.depths(_) { old @is_practice }
 
@@ -161,13 +199,13 @@ fn Session.ask_move(edit self, view: View, board: Str) -> Move {
 
   Console.print("\n--- Your turn ---")
   loop {
-    Console.print(board)
-    (card, place) = @ask_insertion(view, board)
+    Console.print(screen.board(view, @is_learning))
+    (card, place) = @ask_insertion(view)
     if @ask_run(view, card, place) is some(move) { return move }
   }
 }
 
-fn Session.ask_insertion(edit self, view: View, board: Str) -> (Card, Place) {
+fn Session.ask_insertion(edit self, view: View) -> (Card, Place) {
   claim before screen.depths(chart) { chart.program == view.program }
 
   // The first legal insertion that's typed is the one that's taken.
@@ -192,9 +230,9 @@ fn Session.ask_insertion(edit self, view: View, board: Str) -> (Card, Place) {
         return (card, place)
       }
       :run(_, _) | :back => Console.print("Insert a card first.")
-      :board => Console.print(board)
+      :board => Console.print(screen.board(view, @is_learning))
       :depths => @show_depths(view.program)
-      :rules => Console.print(screen.rules)
+      :rules => Console.print(screen.rules(@is_learning))
       :quit => fail Left {}
     }
   }
@@ -233,7 +271,7 @@ fn Session.ask_run(edit self, view: View, card: Card, place: Place) -> Move? {
       :back => return none
       :board => Console.print(screen.listing(program))
       :depths => @show_depths(program)
-      :rules => Console.print(screen.rules)
+      :rules => Console.print(screen.rules(@is_learning))
       :quit => fail Left {}
     }
   }
@@ -254,10 +292,12 @@ fn Session.ask(edit self, prompt: Str) -> Command {
   }
 }
 
-fn Session.read_command(edit self, prompt: Str) -> Command? {
+fn Session.read_command(edit self, prompt: Str) -> Command? { command.parse(@read_line(prompt)) }
+
+fn Session.read_line(edit self, prompt: Str) -> Text {
   Console.print(prompt)
   line = @input.read_line() else fail Left {}
-  command.parse(line.utf8_lossy())
+  line.utf8_lossy()
 }
 
 spec fn rounds_won(player: Player) -> Int {
@@ -270,9 +310,10 @@ spec fn is_turn_of(state: Round, player: Player) -> Bool {
     and (player == state.first) == (state.turns.size % 2 == 0)
 }
 
-// What's printed for a move whose card is in `program`: the true outcome as the prediction, and
-// then the machine's own run.
-fn account_of(program: Program, move: Move) -> Text {
+// What's printed for a move whose card is in `program`: the true outcome as the prediction, then
+// the machine's own run, and then the verdict on any guess.
+fn account_of(program: Program, move: Move, guess: Guess?, stars: Int) -> Text {
   run = machine.run(program, move.routine, move.number)
-  "{screen.prediction(move, run.outcome)}\n{screen.run_report(program, run)}\n"
+  verdict = if guess is some(made) { "{screen.verdict(made, run.outcome, stars)}\n" } else { "" }
+  "{screen.prediction(move, run.outcome)}\n{screen.run_report(program, run)}\n{verdict}"
 }
