@@ -289,3 +289,21 @@ test "a player who always passes plays the same duel as without --learn" with sc
 fn runs_and_results(output: Str) -> List<Str> {
   output.lines().filter(line => ["plays", "predicts", "#", "win"].any(word => line.contains(word)))
 }
+
+test "a chart of depths takes away the question about that turn's run, and no other"
+    with scenarios {
+  turn = each(
+    "depths\nscore at A1\n",
+    "score at A1\ndepths\n",
+    "call A at A1\ndepths\nback\nscore at A1\n",
+  )
+
+  with_game(() => {
+    output = play("{turn}A 3\npass\ncall A at A1\nA 5\n", "{learning} --practice")
+    expect not output.contains("How deep will A(3)")
+    expect output.contains("How deep will B(4)") and output.contains("How deep will A(5)")
+
+    // Without --practice, depths shows no chart.
+    expect play("{turn}A 3\n", learning).contains("How deep will A(3)")
+  })
+}

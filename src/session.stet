@@ -20,6 +20,7 @@ pub type Session {
   rng: Rng,
   pub readonly is_practice: Bool,
   pub readonly is_learning: Bool,
+  has_seen_depths: Bool = false,  // In the human's latest turn.
 }
 
 pub fn Session.new(seed: u64, is_practice: Bool, is_learning: Bool) -> Session {
@@ -143,9 +144,10 @@ fn Session.human_turn(edit self, edit state: Round) {
   claim before show_way_out(view) { view == (old state).view(:human) }
 
   view = state.view(:human)
+  @has_seen_depths = false
   move = @ask_move(view)
   program = view.program.with_card(move.card, move.place)
-  guess = if @is_learning { @ask_guess(program, move) } else { none }
+  guess = if @is_learning and not @has_seen_depths { @ask_guess(program, move) } else { none }
   play_and_show(edit state, move, Chart.of(program).predict(move.routine, move.number), guess)
   if state.toppler() is not none { show_way_out(view) }
 }
@@ -277,11 +279,12 @@ fn Session.ask_run(edit self, view: View, card: Card, place: Place) -> Move? {
   }
 }
 
-fn Session.show_depths(self, program: Program) {
+fn Session.show_depths(edit self, program: Program) {
   if not @is_practice {
     return Console.print("The computer only shares its depths with --practice.")
   }
 
+  @has_seen_depths = true
   Console.print(screen.depths(Chart.of(program)))
 }
 
