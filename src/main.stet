@@ -40,5 +40,6 @@ fn main() -> u8 {
     }
   }
 
+  if options.learn { Console.print(screen.right_guesses(game.marks)) }
   0
 }

@@ -307,3 +307,35 @@ test "a chart of depths takes away the question about that turn's run, and no ot
     expect play("{turn}A 3\n", learning).contains("How deep will A(3)")
   })
 }
+
+test "a duel that's left before any guess says so" with scenarios {
+  input = each("", "quit\n", "score at A1\nA 3\n", "score at A1\nA 3\npass\nquit\n")
+  with_game(() => {
+    expect play(input, learning)
+      .ends_with("\nYou leave the duel unfinished.\nRight guesses: 0 of 0.\n")
+  })
+}
+
+// The owner's examples. Each file has all that a game prints after its rules.
+const transcripts = embed "../test/transcripts/"
+
+test "the owner's example games print just what they should" with scenarios {
+  (name, options, input) = each(
+    ("guess_first", learning, "score at A1;A 3;back;depths;7;;board;3;pass"),
+    ("trapped", "--seed 15 --learn", "shrink 2 at B2;A 8;5;5;call B at A2;A 2;over"),
+    (
+      "stars_tie",
+      "--seed 135 --learn",
+      "shrink 2 at B1;A 6;3;6;shrink 1 at A3;C 5;5;5;shrink 1 at A4;C 8;1;1;call B at B5;C 7;1;2",
+    ),
+    ("practice", "--seed 1 --learn --practice", "depths;call A at A1;A 3;;long;call A at A1;A 1;6"),
+    ("without_learn", "--seed 1", "erase A1;score at A1;A 3;quit"),
+  )
+
+  (_, transcript) =
+    transcripts.first_where(file => file.0 == "{name}.txt") else panic("no such file")
+  expected = "{screen.rules(options.contains("--learn"))}\n\n{transcript.utf8_lossy()}"
+  with_game(() => {
+    expect play("{input.replace(";", "\n")}\n", options) == expected
+  })
+}

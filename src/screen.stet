@@ -224,6 +224,10 @@ pub fn duel_result(series: Duel, champion: Player) -> Text {
   }
 }
 
+pub fn right_guesses(marks: [Bool]) -> Text {
+  "Right guesses: {marks.count(is_right => is_right)} of {marks.size}."
+}
+
 fn rounds_won(series: Duel) -> Text {
   "you {series.wins(:human)}, computer {series.wins(:computer)}"
 }

@@ -20,7 +20,8 @@ pub type Session {
   rng: Rng,
   pub readonly is_practice: Bool,
   pub readonly is_learning: Bool,
-  has_seen_depths: Bool = false,  // In the human's latest turn.
+  has_seen_depths: Bool = false,        // In the human's latest turn.
+  pub readonly marks: List<Bool> = [],  // Whether each of the duel's guesses was right.
 }
 
 pub fn Session.new(seed: u64, is_practice: Bool, is_learning: Bool) -> Session {
@@ -29,9 +30,9 @@ pub fn Session.new(seed: u64, is_practice: Bool, is_learning: Bool) -> Session {
 
 pub fn Session.play_duel(edit self) {
   // Every move is played and shown in one place, whose claim says what it prints.
-  claim never uses Round.play except [play_and_show]
-  claim never uses screen.prediction except [play_and_show]
-  claim never uses screen.run_report except [play_and_show]
+  claim never uses Round.play except [Session.play_and_show]
+  claim never uses screen.prediction except [Session.play_and_show]
+  claim never uses screen.run_report except [Session.play_and_show]
   claim never uses Log
 
   // The players take turns to go first, and the first to win two rounds wins the duel.
@@ -106,7 +107,7 @@ fn Session.computer_turn(edit self, edit state: Round) {
   // The computer plays what it chose from its own view, and says so.
   claim before computer.choose(view) { view == (old state).view(:computer) }
   claim before Round.play(_, move) { last computer.choose returned plan and move == plan.move }
-  claim never uses Stdout except [announce, Session.ask_guess, play_and_show]
+  claim never uses Stdout except [announce, Session.ask_guess, Session.play_and_show]
   claim before announce(program, move, is_listed) {
     last computer.choose returned plan
       and move == plan.move
@@ -114,15 +115,15 @@ fn Session.computer_turn(edit self, edit state: Round) {
       and is_listed == old @is_learning
   }
 
-  claim before play_and_show { announce.calls.size == 1 }
-  claim if succeeds { play_and_show.calls.size == 1 }
+  claim before Session.play_and_show { announce.calls.size == 1 }
+  claim if succeeds { Session.play_and_show.calls.size == 1 }
   claim if not old @is_learning { succeeds and Session.ask_guess never called }
 
   plan = computer.choose(state.view(:computer))
   program = state.program.with_card(plan.move.card, plan.move.place)
   announce(program, plan.move, @is_learning)
   guess = if @is_learning { @ask_guess(program, plan.move) } else { none }
-  play_and_show(edit state, plan.move, plan.predicted, guess)
+  @play_and_show(edit state, plan.move, plan.predicted, guess)
 }
 
 fn announce(program: Program, move: Move, is_listed: Bool) {
@@ -138,7 +139,12 @@ fn Session.human_turn(edit self, edit state: Round) {
   proved require is_turn_of(state, :human)
 
   // The human is asked with only the human's own view to hand, and the answer is what's played.
-  claim never uses Stdout except [Session.ask_move, Session.ask_guess, play_and_show, show_way_out]
+  claim never uses Stdout except [
+    Session.ask_move,
+    Session.ask_guess,
+    Session.play_and_show,
+    show_way_out,
+  ]
   claim before Session.ask_move(_, view) { view == (old state).view(:human) }
   claim before Round.play(_, move) { last Session.ask_move returned asked and move == asked }
   claim before show_way_out(view) { view == (old state).view(:human) }
@@ -148,7 +154,7 @@ fn Session.human_turn(edit self, edit state: Round) {
   move = @ask_move(view)
   program = view.program.with_card(move.card, move.place)
   guess = if @is_learning and not @has_seen_depths { @ask_guess(program, move) } else { none }
-  play_and_show(edit state, move, Chart.of(program).predict(move.routine, move.number), guess)
+  @play_and_show(edit state, move, Chart.of(program).predict(move.routine, move.number), guess)
   if state.toppler() is not none { show_way_out(view) }
 }
 
@@ -158,7 +164,13 @@ fn show_way_out(view: View) {
   Console.print(screen.way_out(computer.choose(view)))
 }
 
-fn play_and_show(edit state: Round, move: Move, predicted: Outcome, guess: Guess?) {
+fn Session.play_and_show(
+  edit self,
+  edit state: Round,
+  move: Move,
+  predicted: Outcome,
+  guess: Guess?,
+) {
   proved require state.program.has_place(move.place)
   proved require course_of(predicted)
     == whole_run(state.program.with_card(move.card, move.place), move.routine, move.number)
@@ -168,6 +180,7 @@ fn play_and_show(edit state: Round, move: Move, predicted: Outcome, guess: Guess
   run = state.play(move, guess) catch _ { panic("each move is checked before it's played") }
   Console.print(screen.run_report(state.program, run))
   if guess is some(made) {
+    @marks.push(made == run.outcome.answer())
     Console.print(screen.verdict(made, run.outcome, state.stars))
   }
 }
