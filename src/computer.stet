@@ -20,19 +20,19 @@ table danger(toppling_routines: Int) -> Int {
   else => 18 * point
 }
 
-// Picks the move that's worth most, and a safe one if there is any.
+// Picks the move that's worth most, and a safe one if there is any. It never erases.
 pub fn choose(view: View) -> Plan {
   proved require view.hand.cards.size > 0 and view.hand.numbers.size > 0
   claim terminates
-  claim is_honest(view, result)
+  claim result.move.erasure is none and is_honest(view, result)
   claim every move: Move {
-    if is_legal(view.program, view.hand, move) and is_safe(view, move) {
+    if move.erasure is none and is_legal(view, move) and is_safe(view, move) {
       is_safe(view, result.move)
     }
   }
 
   // There's a move to choose, since any card can go at the top of A.
-  prove is_legal(view.program, view.hand, Move {
+  prove is_legal(view, Move {
     card: view.hand.cards[0],
     place: Place { routine: :a, line: 0 },
     routine: :a,
@@ -44,9 +44,9 @@ pub fn choose(view: View) -> Plan {
 }
 
 fn all_plans(view: View) -> List<Plan> {
-  claim every plan in result { is_honest(view, plan) }
+  claim every plan in result { plan.move.erasure is none and is_honest(view, plan) }
   claim every move: Move {
-    if is_legal(view.program, view.hand, move) {
+    if move.erasure is none and is_legal(view, move) {
       any plan in result { plan.move == move }
     }
   }
@@ -56,9 +56,9 @@ fn all_plans(view: View) -> List<Plan> {
 
 fn plans_with(view: View, card: Card) -> List<Plan> {
   require view.hand.cards.has(card)
-  claim every plan in result { is_honest(view, plan) }
+  claim every plan in result { plan.move.erasure is none and is_honest(view, plan) }
   claim every move: Move {
-    if move.card == card and is_legal(view.program, view.hand, move) {
+    if move.erasure is none and move.card == card and is_legal(view, move) {
       any plan in result { plan.move == move }
     }
   }
@@ -69,9 +69,12 @@ fn plans_with(view: View, card: Card) -> List<Plan> {
 // Lists each run that could follow one insertion.
 fn plans_after(view: View, card: Card, place: Place) -> List<Plan> {
   require view.hand.cards.has(card) and view.program.has_place(place)
-  claim every plan in result { is_honest(view, plan) }
+  claim every plan in result { plan.move.erasure is none and is_honest(view, plan) }
   claim every move: Move {
-    if move.card == card and move.place == place and view.hand.numbers.has(move.number) {
+    if move.erasure is none
+        and move.card == card
+        and move.place == place
+        and view.hand.numbers.has(move.number) {
       any plan in result { plan.move == move }
     }
   }
@@ -107,13 +110,12 @@ fn average_danger(chart: Chart, numbers: [Number]) -> Int {
 }
 
 spec fn course_after(view: View, move: Move) -> Course {
-  whole_run(view.program.with_card(move.card, move.place), move.routine, move.number)
+  whole_run(move.applied_to(view.program), move.routine, move.number)
 }
 
 spec fn is_safe(view: View, move: Move) -> Bool { course_after(view, move).ending == :returned }
 
 // The plan's move is legal, and its run has just the ending, depth, steps and score predicted.
 spec fn is_honest(view: View, plan: Plan) -> Bool {
-  is_legal(view.program, view.hand, plan.move)
-    and course_of(plan.predicted) == course_after(view, plan.move)
+  is_legal(view, plan.move) and course_of(plan.predicted) == course_after(view, plan.move)
 }

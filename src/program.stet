@@ -75,3 +75,20 @@ pub fn Program.with_card(self, card: Card, place: Place) -> Program {
   routines[Int(place.routine)].insert(place.line, card)
   Program { routines }
 }
+
+pub fn Program.has_card(self, place: Place) -> Bool { place.line < @cards(place.routine).size }
+
+pub fn Program.without_card(self, place: Place) -> Program {
+  require @has_card(place)
+
+  // The card on the line that was named goes, and every other card keeps its order.
+  claim result.cards(place.routine)
+    == @cards(place.routine)[..place.line] + @cards(place.routine)[place.line + 1..]
+  claim every other: Routine {
+    other == place.routine or result.cards(other) == @cards(other)
+  }
+
+  var routines = copy @routines
+  _ = routines[Int(place.routine)].remove(place.line)
+  Program { routines }
+}

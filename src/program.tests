@@ -9,3 +9,12 @@ test "a card goes in at the top, in the middle or at the end" {
 }
 
 expect not Program.starter().has_place(Place { routine: :a, line: 3 })
+
+test "any card can be taken out, even a routine's only one" {
+  top = Place { routine: :b, line: 0 }
+  start = Program.starter()
+  expect start.without_card(Place { routine: :b, line: 1 }).cards(:b) == [:shrink(1)]
+  expect start.without_card(top).cards(:b) == [:call(:c)]
+  emptied = start.without_card(top).without_card(top)
+  expect emptied.cards(:b).is_empty() and emptied.has_place(top) and not emptied.has_card(top)
+}

@@ -11,6 +11,7 @@ import ./program { Card, Place, Program, Routine }
 pub const cards_each = 5
 pub const turns_each = 4  // A player is dealt one number for each turn.
 pub const points_per_star = 2
+pub const stars_per_erasure = 2
 
 pub const deck: List<Card> = List.filled(4, Card.score)
   + List.filled(4, Card.shrink(1))
@@ -29,13 +30,29 @@ pub fn Player.other(self) -> Player {
 
 pub data Hand { cards: List<Card>, numbers: List<Number> }
 
-// Inserts `card` at `place`, and then runs `routine` with `number`.
-pub data Move { card: Card, place: Place, routine: Routine, number: Number }
+// Takes out any card at `erasure`, inserts `card` at `place`, and then runs `routine` with
+// `number`.
+pub data Move { erasure: Place? = none, card: Card, place: Place, routine: Routine, number: Number }
+
+// The program that the move's run is made on.
+pub fn Move.applied_to(self, program: Program) -> Program {
+  after_erasure(program, @erasure).with_card(@card, @place)
+}
+
+fn after_erasure(program: Program, erasure: Place?) -> Program {
+  if erasure is some(place) { program.without_card(place) } else { program }
+}
 
 // `guess` is what the human said of the run, whoever's it was.
 pub data Turn { player: Player, move: Move, outcome: Outcome, guess: Guess? }
 
-pub type Refusal = round_is_over | no_such_card(Card) | no_such_place(Place) | no_such_number(Int)
+pub type Refusal =
+  | round_is_over
+  | no_such_card(Card)
+  | no_such_place(Place)
+  | no_such_number(Int)
+  | no_card_at(Place)
+  | too_few_stars
 
 // All that one player may know. The other player's numbers are among `unseen`.
 pub data View {
@@ -65,8 +82,11 @@ pub type Round {
     1 <= turn.outcome.depth <= stack_limit and 0 <= turn.outcome.scored <= step_limit
   }
 
-  // The stars are this round's right guesses.
-  claim @stars == @turns.count(turn => turn.guess is some(guess) and bears_out(turn.outcome, guess))
+  // The stars are this round's right guesses, less 2 for each erasure. The computer never erases.
+  claim @stars
+    == @turns.count(turn => turn.guess is some(guess) and bears_out(turn.outcome, guess))
+      - 2 * @turns.count(turn => turn.move.erasure is not none)
+  claim every turn in @turns { turn.player == :human or turn.move.erasure is none }
 
   // A hand has what was dealt, less a card and a number for each of its player's turns.
   claim every player: Player {
@@ -203,6 +223,21 @@ pub fn Round.winner(self) -> Player? {
   if @total(@first) >= @total(@first.other()) { @first } else { @first.other() }
 }
 
+pub fn View.check_erasure(self, place: Place) {
+  claim succeeds == can_erase(self, place)
+
+  if not @program.has_card(place) { fail Refusal.no_card_at(place) }
+  if @stars < stars_per_erasure { fail Refusal.too_few_stars }
+}
+
+// What the player has left to play with, once any erasure has been made and paid for.
+pub fn View.after(self, erasure: Place?) -> View {
+  proved require if erasure is some(place) { can_erase(self, place) }
+
+  cost = if erasure is none { 0 } else { stars_per_erasure }
+  View { ..self, program: after_erasure(@program, erasure), stars: @stars - cost }
+}
+
 pub fn View.check_insertion(self, card: Card, place: Place) {
   if not @hand.cards.has(card) { fail Refusal.no_such_card(card) }
   if not @program.has_place(place) { fail Refusal.no_such_place(place) }
@@ -212,19 +247,25 @@ pub fn View.check_number(self, number: Int) -> Number {
   @hand.numbers.first_where(held => held == number) else fail Refusal.no_such_number(number)
 }
 
-pub spec fn is_legal(program: Program, hand: Hand, move: Move) -> Bool {
-  hand.cards.has(move.card) and program.has_place(move.place) and hand.numbers.has(move.number)
+pub spec fn can_erase(view: View, place: Place) -> Bool {
+  view.program.has_card(place) and view.stars >= 2
+}
+
+pub spec fn is_legal(view: View, move: Move) -> Bool {
+  (if move.erasure is some(place) { can_erase(view, place) })
+    and view.hand.cards.has(move.card)
+    and after_erasure(view.program, move.erasure).has_place(move.place)
+    and view.hand.numbers.has(move.number)
 }
 
 // Makes a move for whoever's turn it is. Both players' moves come through here.
 pub fn Round.play(edit self, move: Move, guess: Guess? = none) -> Run {
   spec mover = (old self).to_move()
-  claim succeeds
-    == ((old self).winner() is none and is_legal(old @program, (old self).hand(mover), move))
+  claim succeeds == ((old self).winner() is none and is_legal((old self).view(mover), move))
   claim if fails { self == old self }
   claim @first == old @first
   claim if succeeds {
-    @program == (old @program).with_card(move.card, move.place)
+    @program == move.applied_to(old @program)
       and result == machine.run(@program, move.routine, move.number)
       and @turns == old @turns + [Turn { player: mover, move, outcome: result.outcome, guess }]
   }
@@ -238,14 +279,16 @@ pub fn Round.play(edit self, move: Move, guess: Guess? = none) -> Run {
 
   if @winner() is not none { fail Refusal.round_is_over }
   player = @to_move()
-  view = @view(player)
+  if move.erasure is some(place) { @view(player).check_erasure(place) }
+  view = @view(player).after(move.erasure)
   view.check_insertion(move.card, move.place)
   _ = view.check_number(move.number)
 
   edit hand = @hands[Int(player)]
   spend(edit hand.cards, move.card)
   spend(edit hand.numbers, move.number)
-  @program = @program.with_card(move.card, move.place)
+  if move.erasure is not none { @stars -= stars_per_erasure }
+  @program = move.applied_to(@program)
   run = machine.run(@program, move.routine, move.number)
   @turns.push(Turn { player, move, outcome: run.outcome, guess })
   if guess == run.outcome.answer() { @stars += 1 }

@@ -110,3 +110,40 @@ test "stars never excuse a topple" {
   _ = round.play(run_a(1), :over)
   expect round.stars == 3 and round.winner() == :computer
 }
+
+// It's the human's second turn, and `stars` of the two runs so far were guessed.
+fn round_with_stars(stars: Int) -> Round {
+  var round = round_of(by_twos(), [1, 4, 6, 8], [2, 3, 5, 7])
+  _ = round.play(run_a(8), if stars >= 1 { Guess.depth(4) } else { none })
+  _ = round.play(run_a(2), if stars >= 2 { Guess.depth(1) } else { none })
+  round
+}
+
+const call_in_a = Place { routine: :a, line: 1 }
+
+test "an erasure costs 2 stars, and comes before the insertion and the run" {
+  var round = round_with_stars(2)
+  move = Move { ..run_a(1), erasure: call_in_a, place: call_in_a }
+  expect round.play(move, :depth(1)).outcome.points() == 2
+  expect round.program.cards(:a) == [:shrink(2), :score] and round.stars == 1
+}
+
+test "an erasure needs a card and the stars, and one that's refused costs nothing" {
+  stars = each(0..3)
+  var round = round_with_stars(stars)
+  dot = Place { routine: :a, line: 2 }
+  expect round.play(Move { ..run_a(4), erasure: dot }) fails :no_card_at(_)
+  if stars < 2 {
+    expect round.play(Move { ..run_a(4), erasure: call_in_a }) fails :too_few_stars
+  } else {
+    expect round.play(Move { ..run_a(4), erasure: call_in_a, place: dot }) fails :no_such_place(_)
+  }
+
+  expect round == round_with_stars(stars)
+}
+
+test "the computer can't spend the human's stars" {
+  var round = round_with_stars(2)
+  _ = round.play(run_a(4))
+  expect round.play(Move { ..run_a(3), erasure: call_in_a }) fails :too_few_stars
+}

@@ -5,7 +5,9 @@ import ./duel { Duel, wins_needed }
 import ./machine { Frame, Run, Step }
 import ./outcome { Guess, Number, Outcome, highest_number, stack_limit, step_limit }
 import ./program { Place, Program, Routine }
-import ./round { Move, Player, Refusal, Round, View, all_numbers, points_per_star, turns_each }
+import ./round {
+  Move, Player, Refusal, Round, View, all_numbers, points_per_star, stars_per_erasure, turns_each,
+}
 
 const column_width = 18
 
@@ -173,6 +175,8 @@ pub fn refusal(reason: Refusal) -> Text {
     :no_such_card(card) => "You don't hold {card}."
     :no_such_place(place) => "There's no {place}. A routine's last place is the one with a dot."
     :no_such_number(number) => "You don't hold the number {number}."
+    :no_card_at(place) => "There's no card at {place}."
+    :too_few_stars => "Erasing takes {stars_per_erasure} stars."
   }
 }
 

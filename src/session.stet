@@ -111,7 +111,7 @@ fn Session.computer_turn(edit self, edit state: Round) {
   claim before announce(program, move, is_listed) {
     last computer.choose returned plan
       and move == plan.move
-      and program == (old state).program.with_card(move.card, move.place)
+      and program == move.applied_to((old state).program)
       and is_listed == old @is_learning
   }
 
@@ -120,7 +120,7 @@ fn Session.computer_turn(edit self, edit state: Round) {
   claim if not old @is_learning { succeeds and Session.ask_guess never called }
 
   plan = computer.choose(state.view(:computer))
-  program = state.program.with_card(plan.move.card, plan.move.place)
+  program = plan.move.applied_to(state.program)
   announce(program, plan.move, @is_learning)
   guess = if @is_learning { @ask_guess(program, plan.move) } else { none }
   @play_and_show(edit state, plan.move, plan.predicted, guess)
@@ -152,7 +152,7 @@ fn Session.human_turn(edit self, edit state: Round) {
   view = state.view(:human)
   @has_seen_depths = false
   move = @ask_move(view)
-  program = view.program.with_card(move.card, move.place)
+  program = move.applied_to(view.program)
   guess = if @is_learning and not @has_seen_depths { @ask_guess(program, move) } else { none }
   @play_and_show(edit state, move, Chart.of(program).predict(move.routine, move.number), guess)
   if state.toppler() is not none { show_way_out(view) }
@@ -171,9 +171,9 @@ fn Session.play_and_show(
   predicted: Outcome,
   guess: Guess?,
 ) {
-  proved require state.program.has_place(move.place)
+  proved require is_legal(state.view(state.to_move()), move)
   proved require course_of(predicted)
-    == whole_run(state.program.with_card(move.card, move.place), move.routine, move.number)
+    == whole_run(move.applied_to(state.program), move.routine, move.number)
   claim io.printed() == account_of(state.program, move, guess, state.stars).bytes
 
   Console.print(screen.prediction(move, predicted))
@@ -201,7 +201,7 @@ fn Session.ask_guess(edit self, program: Program, move: Move) -> Guess? {
 
 // This isn't given the Round, so nothing that it prints can come from the computer's hand.
 fn Session.ask_move(edit self, view: View) -> Move {
-  claim if succeeds { is_legal(view.program, view.hand, result) }
+  claim if succeeds { is_legal(view, result) }
   claim before screen.depths(_) { old @is_practice }
 
   // The move is made of the two answers, and the player is only asked again after taking it back.
