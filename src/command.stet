@@ -2,16 +2,25 @@
 import ./outcome { Guess, stack_limit }
 import ./program { Amount, Card, Place, Routine }
 
-pub type Command = insert(Card, Place) | run(Routine, Int) | back | board | depths | rules | quit
+pub type Command =
+  | erase(Place)
+  | insert(Card, Place)
+  | run(Routine, Int)
+  | back
+  | board
+  | depths
+  | rules
+  | quit
 
 // What a player may type when asked how deep a run will go.
 pub type Reply = guess(Guess) | pass | board | rules | quit
 
 // Returns none for a line that isn't a command. Whether it's a legal move is for the round to say.
-pub fn parse(line: Str) -> Command? {
+pub fn parse(line: Str, is_learning: Bool = false) -> Command? {
   spaced = separate(line)
   words = words_of(spaced)
   match words[..] {
+    ["erase", routine, number] if is_learning => :erase(try place_of(routine, number))
     ["score", routine, number] => insertion(:score, routine, number)
     ["shrink", amount, routine, number] =>
       insertion(:shrink(try Amount.of(try digits(amount))), routine, number)
@@ -40,14 +49,18 @@ pub fn parse_reply(line: Str) -> Reply? {
       :board => :board
       :rules => :rules
       :quit => :quit
-      :insert(_, _) | :run(_, _) | :back | :depths => none
+      :erase(_) | :insert(_, _) | :run(_, _) | :back | :depths => none
     }
   }
 }
 
 fn insertion(card: Card, routine: Str, line_number: Str) -> Command? {
+  :insert(card, try place_of(routine, line_number))
+}
+
+fn place_of(routine: Str, line_number: Str) -> Place? {
   line = try Size.of(try digits(line_number) - 1)
-  :insert(card, Place { routine: try Routine.from_name(routine), line })
+  Place { routine: try Routine.from_name(routine), line }
 }
 
 fn digits(word: Str) -> Size? { Size.of(try word.parse_digits(10)) }

@@ -6,6 +6,16 @@ test "a card and a place read back as they're shown" (card: Card, routine: Routi
   expect parse("{card} {place}".lower_ascii()) == :insert(card, place)
 }
 
+test "an erasure is a command only with --learn" (routine: Routine, line: u8) {
+  place = Place { routine, line }
+  expect parse("Erase {place}", is_learning: true) == :erase(place)
+  expect parse("erase {place}") is none
+}
+
+test "an erasure needs one place" {
+  expect parse(each("erase", "erase A", "erase A0", "erase D1", "erase A1 A2"), true) is none
+}
+
 test "a run can be written in several ways" {
   expect parse(each("B 7", "b7", "B(7)", "run b 7", "  Run B, 7\t")) == :run(:b, 7)
 }
@@ -64,6 +74,6 @@ test "other lines aren't replies" {
 }
 
 test "no line makes it panic" (line: Text) {
-  _ = parse(line)
+  _ = parse(line, each(false, true))
   _ = parse_reply(line)
 }

@@ -8,7 +8,7 @@ import ./session { Left, Session }
 data Options {
   seed: u64?,      // deal the same cards as in an earlier game
   practice: Bool,  // let the depths command show the computer's predictions
-  learn: Bool,     // guess how deep each run goes, to earn stars
+  learn: Bool,     // guess how deep each run goes, to earn stars that can erase cards
 }
 
 Options is cli.Cli { seed as "--seed N" }

@@ -316,12 +316,71 @@ test "a duel that's left before any guess says so" with scenarios {
   })
 }
 
+// With seed 147, this brings the human to a second turn with two stars.
+const two_stars = "score at B1\nA 3\n3\n5\n"
+
+test "an erasure is refused for the first reason that applies" with scenarios {
+  (input, message) = each(
+    ("{two_stars}erase B1\ncall A at A1\nerase A9\n", "Erase before you insert."),
+    ("{two_stars}erase B1\nerase A9\n", "It's one erasure a turn."),
+    ("erase B4\n", "There's no card at B4."),
+    ("score at B1\nA 3\n3\npass\nerase B1\n", "Erasing takes 2 stars."),
+    ("score at B1\nA 3\nerase B1\n", "Guess first."),
+  )
+
+  with_game(() => {
+    lines = play(input, "--seed 147 --learn").lines().map(line => "{line}")
+    expect lines[lines.size - 4] == message
+  })
+}
+
+test "after an erasure, board, depths and the places go by the shorter program" with scenarios {
+  with_game(() => {
+    input = "{two_stars}erase A2\nboard\ndepths\ncall A at A3\n"
+    output = play(input, "--seed 147 --learn --practice")
+    expect output.count("  A2  .   ") == 2 and output.count("Your stars:   0") == 3
+    expect output.contains("  A{"     1".repeat(9)}\n") and output.contains("There's no A3.")
+  })
+}
+
+test "an erasure that's taken back leaves no trace" with scenarios {
+  undone = each("erase A2\nback\n", "erase A2\ncall A at A1\nback\n", "back\n")
+  with_game(() => {
+    outputs = [undone, ""].map(input => {
+      play("{two_stars}{input}call C at A2\nA 9\nover\n", "--seed 147 --learn")
+    })
+
+    expect outputs[0].cut_text("How deep will A(9)").1
+      == outputs[1].cut_text("How deep will A(9)").1
+    expect outputs[0].contains("Right! Your stars: 3.")
+    expect outputs[0].contains("Insert a card first.") == (undone == "back\n")
+  })
+}
+
+test "between rounds, erase is a command only with --learn" with scenarios {
+  with_game(() => {
+    output = play("call A at A1\nA 3\npass\nerase B2\n", learning)
+    expect output.contains("The round is over.") and not output.contains("Round 2")
+    expect play("call A at A1\nA 3\nerase B2\n") == play("call A at A1\nA 3\n\n")
+  })
+}
+
 // The owner's examples. Each file has all that a game prints after its rules.
 const transcripts = embed "../test/transcripts/"
 
 test "the owner's example games print just what they should" with scenarios {
   (name, options, input) = each(
     ("guess_first", learning, "score at A1;A 3;back;depths;7;;board;3;pass"),
+    (
+      "erase_and_back",
+      "--seed 147 --learn",
+      "erase A1;erase A3;score at B1;erase A1;A 3;3;5;erase B1;erase A1;back;erase B1;call A at A1;back;quit",
+    ),
+    (
+      "empty_routine",
+      "--seed 3 --learn",
+      "score at C1;A 2;2;5;erase A1;score at C1;A 3;4;4;erase A1;shrink 2 at C1;A 6;1;1",
+    ),
     ("trapped", "--seed 15 --learn", "shrink 2 at B2;A 8;5;5;call B at A2;A 2;over"),
     (
       "stars_tie",

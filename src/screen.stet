@@ -119,6 +119,8 @@ const learning_rules = """
   Before each run, yours or the computer's, guess its depth if it returns, or
   else say over (it overflows) or long (it runs too long). A right guess earns
   you a star. If nobody topples, each star that you have left adds {points_per_star} points.
+
+    erase B2       spends {stars_per_erasure} stars to take that card out, before you insert one
   """
 
 // What the human needs for a turn.

@@ -90,3 +90,13 @@ test "the rules state both limits, and fit in 80 columns" {
   expect text.contains("6 frames") and text.contains("30 steps")
   expect text.lines().all(line => line.size <= 80)
 }
+
+expect rules(true) == rules(false) + """
+
+
+  Before each run, yours or the computer's, guess its depth if it returns, or
+  else say over (it overflows) or long (it runs too long). A right guess earns
+  you a star. If nobody topples, each star that you have left adds 2 points.
+
+    erase B2       spends 2 stars to take that card out, before you insert one
+  """

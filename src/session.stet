@@ -9,7 +9,7 @@ import ./machine
 import ./meaning { course_of, whole_run }
 import ./outcome { Guess, Outcome }
 import ./program { Card, Place, Program }
-import ./round { Move, Player, Round, View, is_legal, turns_each }
+import ./round { Move, Player, Round, View, can_erase, is_legal, turns_each }
 import ./screen
 
 // The player typed quit, or the input ended.
@@ -63,7 +63,7 @@ pub fn Session.play_duel(edit self) {
 fn Session.pause(edit self) {
   while @read_command("\nPress Enter for the next round.") is some(typed) {
     match typed {
-      :insert(_, _) | :run(_, _) | :back | :board | :depths =>
+      :erase(_) | :insert(_, _) | :run(_, _) | :back | :board | :depths =>
         Console.print(screen.refusal(:round_is_over))
       :rules => Console.print(screen.rules(@is_learning))
       :quit => fail Left {}
@@ -204,46 +204,83 @@ fn Session.ask_move(edit self, view: View) -> Move {
   claim if succeeds { is_legal(view, result) }
   claim before screen.depths(_) { old @is_practice }
 
-  // The move is made of the two answers, and the player is only asked again after taking it back.
-  claim before Session.ask_run(_, _, card, place) {
-    last Session.ask_insertion returned typed and typed == (card, place)
+  // An erasure stands until it's taken back, and the board and the prompts go by what it leaves.
+  claim before Session.ask_change(_, current, erasure) {
+    current == view.after(erasure)
+      and if erasure is some(place) {
+        last Session.ask_change returned :erase(typed) and typed == place
+      } else {
+        not (last Session.ask_change returned :erase(_))
+      }
   }
 
-  claim before Session.ask_insertion { not (last Session.ask_run returned some(_)) }
+  // The move is made of the answers, and the player is only asked again after taking it back.
+  claim before Session.ask_run(_, current, erasure, card, place) {
+    last Session.ask_change(_, seen, erased) returned typed
+      and typed == :insert(card, place)
+      and seen == current
+      and erased == erasure
+  }
+
+  claim before Session.ask_change { not (last Session.ask_run returned some(_)) }
   claim if succeeds { last Session.ask_run returned some(move) and result == move }
 
   Console.print("\n--- Your turn ---")
+  var erasure: Place? = none
   loop {
-    Console.print(screen.board(view, @is_learning))
-    (card, place) = @ask_insertion(view)
-    if @ask_run(view, card, place) is some(move) { return move }
+    current = view.after(erasure)
+    Console.print(screen.board(current, @is_learning))
+    match @ask_change(current, erasure) {
+      :erase(place) => erasure = place
+      :back => erasure = none
+      :insert(card, place) => {
+        if @ask_run(current, erasure, card, place) is some(move) { return move }
+        erasure = none
+      }
+    }
   }
 }
 
-fn Session.ask_insertion(edit self, view: View) -> (Card, Place) {
+// What a player may do to the program before a card has gone in.
+type Change = erase(Place) | back | insert(Card, Place)
+
+// `view` is what's left after `erasure`, which is the one that this turn has made so far, if any.
+fn Session.ask_change(edit self, view: View, erasure: Place?) -> Change {
   claim before screen.depths(chart) { chart.program == view.program }
 
-  // The first legal insertion that's typed is the one that's taken.
+  // The first legal change that's typed is the one that's taken.
   claim before Session.ask {
-    not (last Session.ask returned :insert(card, place)
-      and view.hand.cards.has(card)
-      and view.program.has_place(place))
+    not (last Session.ask returned typed and is_legal_change(view, erasure, typed))
   }
 
   claim if succeeds {
-    last Session.ask returned :insert(card, place) and result == (card, place)
+    last Session.ask returned typed and is_legal_change(view, erasure, typed) and match result {
+      :erase(place) => typed == :erase(place)
+      :back => typed == :back
+      :insert(card, place) => typed == :insert(card, place)
+    }
   }
 
   loop {
     match @ask(screen.insertion_prompt(view)) {
+      :erase(_) if erasure is not none => Console.print("It's one erasure a turn.")
+      :erase(place) => {
+        view.check_erasure(place) catch reason {
+          Console.print(screen.refusal(reason))
+          continue
+        }
+
+        return :erase(place)
+      }
       :insert(card, place) => {
         view.check_insertion(card, place) catch reason {
           Console.print(screen.refusal(reason))
           continue
         }
 
-        return (card, place)
+        return :insert(card, place)
       }
+      :back if erasure is not none => return :back
       :run(_, _) | :back => Console.print("Insert a card first.")
       :board => Console.print(screen.board(view, @is_learning))
       :depths => @show_depths(view.program)
@@ -253,8 +290,8 @@ fn Session.ask_insertion(edit self, view: View) -> (Card, Place) {
   }
 }
 
-// Returns none if the player takes the card back.
-fn Session.ask_run(edit self, view: View, card: Card, place: Place) -> Move? {
+// Returns none if the player takes the turn back.
+fn Session.ask_run(edit self, view: View, erasure: Place?, card: Card, place: Place) -> Move? {
   claim before screen.depths(chart) { chart.program == view.program.with_card(card, place) }
 
   // The first run that's typed with a number from the hand is the one that's taken.
@@ -264,8 +301,10 @@ fn Session.ask_run(edit self, view: View, card: Card, place: Place) -> Move? {
 
   claim if succeeds {
     last Session.ask returned typed and match result {
-      some(move) =>
-        typed == :run(move.routine, move.number) and move.card == card and move.place == place
+      some(move) => typed == :run(move.routine, move.number)
+        and move.erasure == erasure
+        and move.card == card
+        and move.place == place
       none => typed == :back
     }
   }
@@ -280,8 +319,9 @@ fn Session.ask_run(edit self, view: View, card: Card, place: Place) -> Move? {
           continue
         }
 
-        return Move { card, place, routine, number }
+        return Move { erasure, card, place, routine, number }
       }
+      :erase(_) => Console.print("Erase before you insert.")
       :insert(_, _) => Console.print("It's one card a turn. Type back to change yours.")
       :back => return none
       :board => Console.print(screen.listing(program))
@@ -308,7 +348,9 @@ fn Session.ask(edit self, prompt: Str) -> Command {
   }
 }
 
-fn Session.read_command(edit self, prompt: Str) -> Command? { command.parse(@read_line(prompt)) }
+fn Session.read_command(edit self, prompt: Str) -> Command? {
+  command.parse(@read_line(prompt), @is_learning)
+}
 
 fn Session.read_line(edit self, prompt: Str) -> Text {
   Console.print(prompt)
@@ -318,6 +360,15 @@ fn Session.read_line(edit self, prompt: Str) -> Text {
 
 spec fn rounds_won(player: Player) -> Int {
   Session.play_round.calls.count(call => call.result == player)
+}
+
+spec fn is_legal_change(view: View, erasure: Place?, typed: Command) -> Bool {
+  match typed {
+    :erase(place) => erasure is none and can_erase(view, place)
+    :back => erasure is not none
+    :insert(card, place) => view.hand.cards.has(card) and view.program.has_place(place)
+    :run(_, _) | :board | :depths | :rules | :quit => false
+  }
 }
 
 spec fn is_turn_of(state: Round, player: Player) -> Bool {
