@@ -3,7 +3,7 @@ import ./chart { Chart }
 import ./meaning { Course, course_of, whole_run }
 import ./outcome { Number, Outcome }
 import ./program { Card, Place, Routine }
-import ./round { Move, View, is_legal }
+import ./round { Move, View, can_erase, is_legal }
 
 // A move, what its run will come to, and how good the computer thinks it is.
 pub data Plan { move: Move, predicted: Outcome, worth: Int }
@@ -41,6 +41,44 @@ pub fn choose(view: View) -> Plan {
 
   all_plans(view).max_by(plan => (not plan.predicted.topples(), plan.worth))
     else panic("a player whose turn it is has a card and a number")
+}
+
+// Finds a safe turn for a player who may have stars to spend, and only erases if it has to. The
+// computer never plays this: it's what it shows a player who toppled.
+pub fn way_out(view: View) -> Move? {
+  proved require view.hand.cards.size > 0 and view.hand.numbers.size > 0
+  claim if result is some(move) { is_legal(view, move) and is_safe(view, move) }
+  claim every move: Move {
+    if is_legal(view, move) and is_safe(view, move) {
+      result is some(found) and (found.erasure is none or move.erasure is not none)
+    }
+  }
+
+  if safe_move(view, none) is some(move) { return move }
+  for place in view.program.places() {
+    view.check_erasure(place) catch _ { continue }
+    if safe_move(view, place) is some(move) { return move }
+  }
+
+  none
+}
+
+// The move that the computer would choose after `erasure`, unless even that one topples.
+fn safe_move(view: View, erasure: Place?) -> Move? {
+  proved require view.hand.cards.size > 0 and view.hand.numbers.size > 0
+  proved require if erasure is some(place) { can_erase(view, place) }
+  claim if result is some(move) {
+    move.erasure == erasure and is_legal(view, move) and is_safe(view, move)
+  }
+
+  claim every move: Move {
+    if move.erasure == erasure and is_legal(view, move) and is_safe(view, move) {
+      result is not none
+    }
+  }
+
+  best = choose(view.after(erasure))
+  if best.predicted.topples() { none } else { Move { ..best.move, erasure } }
 }
 
 fn all_plans(view: View) -> List<Plan> {

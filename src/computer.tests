@@ -87,3 +87,22 @@ test "it beats a player who makes safe moves at random" {
 
   expect wins >= 45
 }
+
+test "a way out erases only if it has to and can, at the first place that helps" {
+  // Every run overflows until one of the three calls has gone, or a counter shrinks to 0.
+  program = program_of([:call(:b)], [:score, :call(:c)], [:call(:b)])
+  stars = Size(each(0..4))
+  hand = Hand { cards: [:score], numbers: [9] }
+  view = View { program, hand, unseen: [2], is_last_turn: false, stars }
+  expect way_out(view)?.erasure == if stars < 2 { none } else { Place { routine: :a, line: 0 } }
+
+  able = View { ..view, hand: Hand { cards: [:shrink(1)], numbers: [1] } }
+  expect way_out(able) == choose(able).move
+}
+
+test "a player is trapped, whatever the stars, if one erasure isn't enough" {
+  twice = [Card.call(:a), :call(:b)]
+  program = program_of(twice, [:call(:b), :call(:b)], twice)
+  hand = Hand { cards: [:call(:b)], numbers: [9] }
+  expect way_out(View { program, hand, unseen: [2], is_last_turn: false, stars: 6 }) is none
+}

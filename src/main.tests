@@ -365,6 +365,15 @@ test "between rounds, erase is a command only with --learn" with scenarios {
   })
 }
 
+test "the way out goes by the program and the stars that the turn began with" with scenarios {
+  with_game(() => {
+    output = play("{two_stars}erase B1\ncall A at A1\nA 9\npass\n", "--seed 147 --learn")
+    expect output.contains("You had a way out: erase A2, call C at B1, then B(7).")
+    retry = play("{two_stars}erase A2\ncall C at B1\nB 7\npass\n", "--seed 147 --learn")
+    expect retry.count("Returned: ") == 3
+  })
+}
+
 // The owner's examples. Each file has all that a game prints after its rules.
 const transcripts = embed "../test/transcripts/"
 
@@ -381,6 +390,7 @@ test "the owner's example games print just what they should" with scenarios {
       "--seed 3 --learn",
       "score at C1;A 2;2;5;erase A1;score at C1;A 3;4;4;erase A1;shrink 2 at C1;A 6;1;1",
     ),
+    ("way_out", "--seed 147 --learn", "score at B1;A 3;3;5;call C at A2;A 9;OVER;erase A1;;6"),
     ("trapped", "--seed 15 --learn", "shrink 2 at B2;A 8;5;5;call B at A2;A 2;over"),
     (
       "stars_tie",

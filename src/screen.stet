@@ -1,6 +1,5 @@
 // Turns the game's state into text. Each function returns whole lines, without a final newline.
 import ./chart { Chart }
-import ./computer { Plan }
 import ./duel { Duel, wins_needed }
 import ./machine { Frame, Run, Step }
 import ./outcome { Guess, Number, Outcome, highest_number, stack_limit, step_limit }
@@ -183,7 +182,8 @@ pub fn refusal(reason: Refusal) -> Text {
 }
 
 pub fn move_text(move: Move) -> Text {
-  "{move.card} at {move.place}, then {move.routine}({move.number})"
+  erasure = if move.erasure is some(place) { "erase {place}, " } else { "" }
+  "{erasure}{move.card} at {move.place}, then {move.routine}({move.number})"
 }
 
 pub fn prediction(move: Move, predicted: Outcome) -> Text {
@@ -261,9 +261,8 @@ pub fn post_mortem(state: Round) -> Text {
   "{depths(Chart.of(state.program))}\nThe computer {left}."
 }
 
-// Tells a player who toppled whether it could have been helped. `best` is the computer's choice for
-// that player's hand, which is safe if any move is.
-pub fn way_out(best: Plan) -> Text {
-  if best.predicted.topples() { return "You were trapped: none of your moves was safe." }
-  "You had a way out: {move_text(best.move)}."
+// Tells a player who toppled whether it could have been helped.
+pub fn way_out(safe: Move?) -> Text {
+  move = safe else return "You were trapped: none of your moves was safe."
+  "You had a way out: {move_text(move)}."
 }

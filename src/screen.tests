@@ -1,3 +1,4 @@
+import ./computer
 import ./program { Card }
 import ./samples { doubling, program_of }
 
@@ -81,7 +82,7 @@ test "the depths show which numbers each routine topples on" {
 test "a player with no safe move is told so" {
   program = program_of([:call(:a)], [:call(:a)], [:call(:a)])
   hand = round.Hand { cards: [:score], numbers: [3] }
-  expect way_out(computer.choose(View { program, hand, unseen: [1], is_last_turn: true }))
+  expect way_out(computer.way_out(View { program, hand, unseen: [1], is_last_turn: true }))
     == "You were trapped: none of your moves was safe."
 }
 

@@ -160,8 +160,10 @@ fn Session.human_turn(edit self, edit state: Round) {
 
 fn show_way_out(view: View) {
   proved require view.hand.cards.size > 0 and view.hand.numbers.size > 0
+  claim last computer.way_out(view) returned safe
+    and io.printed() == "{screen.way_out(safe)}\n".bytes
 
-  Console.print(screen.way_out(computer.choose(view)))
+  Console.print(screen.way_out(computer.way_out(view)))
 }
 
 fn Session.play_and_show(
