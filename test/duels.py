@@ -202,11 +202,12 @@ def check_duel(transcript):
     return endings, winner
 
 
-endings, champions = collections.Counter(), collections.Counter()
-for seed in range(60):
-    duel_endings, champion = check_duel(play(seed))
-    endings.update(duel_endings)
-    champions[champion] += 1
+if __name__ == "__main__":
+    endings, champions = collections.Counter(), collections.Counter()
+    for seed in range(60):
+        duel_endings, champion = check_duel(play(seed))
+        endings.update(duel_endings)
+        champions[champion] += 1
 
-print(dict(endings), dict(champions))
-assert len(endings) == 3 and len(champions) == 2, "these duels should show every way to end"
+    print(dict(endings), dict(champions))
+    assert len(endings) == 3 and len(champions) == 2, "these duels should show every way to end"
