@@ -78,6 +78,14 @@ fn safe_move(view: View, erasure: Place?) -> Move? {
   }
 
   best = choose(view.after(erasure))
+  prove every move: Move {
+    if move.erasure == erasure and is_legal(view, move) {
+      rest = Move { ..move, erasure: none }
+      is_legal(view.after(erasure), rest)
+        and course_after(view.after(erasure), rest) == course_after(view, move)
+    }
+  }
+
   if best.predicted.topples() { none } else { Move { ..best.move, erasure } }
 }
 

@@ -2,7 +2,7 @@
 import ./chart { Chart }
 import ./duel { Duel, wins_needed }
 import ./machine { Frame, Run, Step }
-import ./outcome { Guess, Number, Outcome, highest_number, stack_limit, step_limit }
+import ./outcome { Guess, Number, Outcome, bears_out, highest_number, stack_limit, step_limit }
 import ./program { Place, Program, Routine }
 import ./round {
   Move, Player, Refusal, Round, View, all_numbers, points_per_star, stars_per_erasure, turns_each,
@@ -166,6 +166,8 @@ pub fn guess_prompt(move: Move) -> Text {
 }
 
 pub fn verdict(guess: Guess, outcome: Outcome, stars: Int) -> Text {
+  claim result.starts_with("Right!") == bears_out(outcome, guess)
+
   if guess == outcome.answer() { return "Right! Your stars: {stars}." }
   "You guessed {guess}, but the answer was {outcome.answer()}."
 }
@@ -263,6 +265,8 @@ pub fn post_mortem(state: Round) -> Text {
 
 // Tells a player who toppled whether it could have been helped.
 pub fn way_out(safe: Move?) -> Text {
+  claim result.starts_with("You were trapped") == (safe is none)
+
   move = safe else return "You were trapped: none of your moves was safe."
   "You had a way out: {move_text(move)}."
 }

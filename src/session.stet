@@ -7,7 +7,7 @@ import ./computer
 import ./duel { Duel, wins_needed }
 import ./machine
 import ./meaning { course_of, whole_run }
-import ./outcome { Guess, Outcome }
+import ./outcome { Guess, Outcome, bears_out }
 import ./program { Card, Place, Program }
 import ./round { Move, Player, Round, View, can_erase, is_legal, turns_each }
 import ./screen
@@ -119,6 +119,12 @@ fn Session.computer_turn(edit self, edit state: Round) {
   claim if succeeds { Session.play_and_show.calls.size == 1 }
   claim if not old @is_learning { succeeds and Session.ask_guess never called }
 
+  // With --learn, the run isn't shown until the human has answered a question about that very run.
+  claim before Session.ask_guess { announce called and Session.play_and_show never called }
+  claim before Session.play_and_show(_, _, move, _, guess) {
+    if old @is_learning { was_answered((old state).program, move, guess) } else { guess is none }
+  }
+
   plan = computer.choose(state.view(:computer))
   program = plan.move.applied_to(state.program)
   announce(program, plan.move, @is_learning)
@@ -149,6 +155,20 @@ fn Session.human_turn(edit self, edit state: Round) {
   claim before Round.play(_, move) { last Session.ask_move returned asked and move == asked }
   claim before show_way_out(view) { view == (old state).view(:human) }
 
+  // With --learn, the run isn't shown until the human has answered a question about that very run.
+  // There's no question if a chart has given the answer away.
+  claim before Session.ask_guess {
+    old @is_learning and screen.depths never called and Session.play_and_show never called
+  }
+
+  claim before Session.play_and_show(_, _, move, _, guess) {
+    if old @is_learning and screen.depths never called {
+      was_answered((old state).program, move, guess)
+    } else {
+      guess is none
+    }
+  }
+
   view = state.view(:human)
   @has_seen_depths = false
   move = @ask_move(view)
@@ -178,6 +198,11 @@ fn Session.play_and_show(
     == whole_run(move.applied_to(state.program), move.routine, move.number)
   claim io.printed() == account_of(state.program, move, guess, state.stars).bytes
 
+  // The guess is the one that the round judges, and a pass isn't counted.
+  claim before Round.play(_, _, judged) { judged == guess }
+  claim last Round.play returned run
+    and @marks == old @marks + if guess is some(made) { [bears_out(run.outcome, made)] } else { [] }
+
   Console.print(screen.prediction(move, predicted))
   run = state.play(move, guess) catch _ { panic("each move is checked before it's played") }
   Console.print(screen.run_report(state.program, run))
@@ -189,6 +214,21 @@ fn Session.play_and_show(
 
 // Returns none for a pass. `program` already has the move's card in it.
 fn Session.ask_guess(edit self, program: Program, move: Move) -> Guess? {
+  // Nothing about the run is worked out here, so nothing can be given away.
+  claim never uses machine.run
+  claim never uses Chart.of
+  claim never uses computer.choose
+
+  // The first guess or pass that's typed is the one that's taken.
+  claim before Session.read_line {
+    not (last command.parse_reply returned some(:guess(_) | :pass))
+  }
+
+  claim if succeeds {
+    last command.parse_reply returned some(reply)
+      and reply == if result is some(guess) { :guess(guess) } else { :pass }
+  }
+
   loop {
     match command.parse_reply(@read_line(screen.guess_prompt(move))) {
       some(:guess(guess)) => return guess
@@ -205,10 +245,13 @@ fn Session.ask_guess(edit self, program: Program, move: Move) -> Guess? {
 fn Session.ask_move(edit self, view: View) -> Move {
   claim if succeeds { is_legal(view, result) }
   claim before screen.depths(_) { old @is_practice }
+  claim @has_seen_depths == (old @has_seen_depths or screen.depths called)
 
   // An erasure stands until it's taken back, and the board and the prompts go by what it leaves.
   claim before Session.ask_change(_, current, erasure) {
     current == view.after(erasure)
+      and last screen.board(shown) returned _
+      and shown == current
       and if erasure is some(place) {
         last Session.ask_change returned :erase(typed) and typed == place
       } else {
@@ -249,6 +292,7 @@ type Change = erase(Place) | back | insert(Card, Place)
 // `view` is what's left after `erasure`, which is the one that this turn has made so far, if any.
 fn Session.ask_change(edit self, view: View, erasure: Place?) -> Change {
   claim before screen.depths(chart) { chart.program == view.program }
+  claim before screen.board(shown) { shown == view }
 
   // The first legal change that's typed is the one that's taken.
   claim before Session.ask {
@@ -362,6 +406,14 @@ fn Session.read_line(edit self, prompt: Str) -> Text {
 
 spec fn rounds_won(player: Player) -> Int {
   Session.play_round.calls.count(call => call.result == player)
+}
+
+// `guess` is the answer to a question about `move`, which is about to be played on `program`.
+spec fn was_answered(program: Program, move: Move, guess: Guess?) -> Bool {
+  last Session.ask_guess(_, listed, asked) returned answer
+    and listed == move.applied_to(program)
+    and asked == move
+    and answer == guess
 }
 
 spec fn is_legal_change(view: View, erasure: Place?, typed: Command) -> Bool {
