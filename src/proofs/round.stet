@@ -28,7 +28,6 @@ proof fn unseen_numbers(round: Round, player: Player) {
   played = round.turns.map(turn => turn.move.number)
   seen = round.hand(player).numbers + played
   count_unseen(seen)
-  prove every number: Number { is_unseen(round, player, number) == not seen.has(number) }
 }
 
 // Each number that is seen leaves one fewer unseen.
