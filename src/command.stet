@@ -38,6 +38,15 @@ pub fn parse(line: Str, is_learning: Bool = false) -> Command? {
 }
 
 pub fn parse_reply(line: Str) -> Reply? {
+  if parse(line) is some(typed) {
+    return match typed {
+      :board => :board
+      :rules => :rules
+      :quit => :quit
+      :erase(_) | :insert(_, _) | :run(_, _) | :back | :depths => none
+    }
+  }
+
   spaced = separate(line)
   words = words_of(spaced)
   match words[..] {
@@ -45,12 +54,7 @@ pub fn parse_reply(line: Str) -> Reply? {
     ["long"] => :guess(:long)
     ["pass"] => :pass
     [word] if digits(word) is some(depth) and 1 <= depth <= stack_limit => :guess(:depth(depth))
-    else => match try parse(line) {
-      :board => :board
-      :rules => :rules
-      :quit => :quit
-      :erase(_) | :insert(_, _) | :run(_, _) | :back | :depths => none
-    }
+    else => none
   }
 }
 
