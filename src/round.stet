@@ -233,6 +233,10 @@ pub fn View.check_erasure(self, place: Place) {
 // What the player has left to play with, once any erasure has been made and paid for.
 pub fn View.after(self, erasure: Place?) -> View {
   proved require if erasure is some(place) { can_erase(self, place) }
+  claim match erasure {
+    some(place) => result.program == @program.without_card(place) and result.stars == @stars - 2
+    none => result == self
+  }
 
   cost = if erasure is none { 0 } else { stars_per_erasure }
   View { ..self, program: after_erasure(@program, erasure), stars: @stars - cost }

@@ -33,6 +33,7 @@ pub fn Session.play_duel(edit self) {
   claim never uses Round.play except [Session.play_and_show]
   claim never uses screen.prediction except [Session.play_and_show]
   claim never uses screen.run_report except [Session.play_and_show]
+  claim never uses screen.verdict except [Session.play_and_show]
   claim never uses Log
 
   // The players take turns to go first, and the first to win two rounds wins the duel.
