@@ -7,6 +7,7 @@ or goes on too long forfeits the round.
     tmp/main               # a new duel
     tmp/main --seed 1      # the same deals every time
     tmp/main --practice    # lets you type `depths` to see what each run would do
+    tmp/main --learn       # asks how deep each run will go, and rewards you for being right
 
 ## Rules
 The program has three routines, each with its own counter `n`. Every round starts from this:
@@ -54,6 +55,25 @@ The game shows the computer's prediction, each step of the run, and then:
 
 After you topple, the computer shows a safe move if you had one, and reveals its depths and numbers.
 
+## Learning
+With `--learn`, tracing a run correctly is what wins. Before every run, yours or the computer's,
+you're asked:
+
+    How deep will B(7) go? Type 1 to 6, over, long or pass.
+
+A number says that the run returns, having reached that depth. `over` says that it overflows, and
+`long` that it runs too long. If `depths` showed you a chart in your turn, you aren't asked about that
+turn's run.
+
+- Each right guess earns a star, and each round starts with none.
+- Once a turn, before you insert, `erase B2` spends 2 stars to take that card out. `back` undoes your
+  whole turn so far, and returns the stars.
+- If nobody topples, each star that you have left adds 2 points. Stars never excuse a topple.
+- The computer neither guesses nor erases.
+
+If only an erasure could have saved you from a topple, and you could afford it, the way out names it.
+The duel ends by saying how many of your guesses were right.
+
 ## What's proved
 **Runs.** These hold for every program, and not just those that the deck can build. They rest on
 src/meaning.stet, which says what a run means by plain recursion.
@@ -72,13 +92,27 @@ src/meaning.stet, which says what a run means by plain recursion.
 **Rounds and duels** (src/round.stet, src/outcome.stet and src/session.stet).
 - Each player is dealt five cards from the deck and four numbers, and no number is dealt twice.
 - The players take turns. Until a round is over, a move is accepted exactly when you hold its card
-  and its number and its place exists. It costs just those two, and a refused move changes nothing.
+  and its number, its place exists, and any erasure is of a card that's there and is one that you can
+  afford. It takes just that card and number from your hand, and a refused move changes nothing.
 - Once your commands have been read, the prompts take the first legal move, just as it was read.
 - A run that returns earns its depth plus what it scored, and any other earns nothing.
 - A topple ends the round, and the other player wins. Otherwise it lasts eight turns, more points win
-  it, and a tie goes to whoever went first.
+  it, counting 2 for each star that you have left, and a tie goes to whoever went first.
 - The players take turns to go first, starting with you. Whoever is named as the duel's winner has
   won two rounds, and the other player hasn't.
+
+**Guesses, stars and erasures** (src/session.stet, src/round.stet and src/screen.stet).
+- With `--learn`, a run's prediction and report aren't printed until you've guessed or passed on that
+  very run, unless it's your own and `depths` showed a chart in that turn. Then, and without
+  `--learn`, you aren't asked. The code that asks neither runs the program nor charts it.
+- Once your reply has been read, it's the one that's judged. You're told `Right!` exactly when the run
+  bears it out, and a pass gets no verdict.
+- Your stars are this round's right guesses, less 2 for each erasure that was played, and never fewer
+  than 0. The computer never erases.
+- A move has at most one erasure, which is the one that you typed and didn't take back. Until then,
+  the board is made from the program and the stars that it leaves.
+- A way out is a safe turn that you could afford when your turn began, and it only erases if no other
+  was safe. You're told that you were trapped exactly when there was none (src/computer.stet).
 
 **Fair play.**
 - The computer plays the move that it chose from its own view, which doesn't depend on your hand
@@ -94,17 +128,20 @@ src/meaning.stet, which says what a run means by plain recursion.
 
 **No input crashes the game** (src/main.stet). So the computer always has a move, and its chart has
 every routine and number. This leaves out running out of memory or of the native stack, and supposes
-that the ordinary functions which the claims call, such as `Program.with_card`, return.
+that the ordinary functions which the claims call, such as `Move.applied_to`, return.
 
 ## What's only tested
 - The wording and layout of all that's printed, including the lines of a trace, a chain and the chart
   of depths. test/duels.py plays 60 duels against the built program, and checks each prediction, run
-  report, listing, score and result against its own model.
-- Reading a line as a command, and that each command gets an answer.
+  report, listing, score and result against its own model. test/learning.py does the like for 150
+  duels with `--learn`, and test/transcripts/ has the owner's example games.
+- Reading a line as a command or a guess, that each gets an answer, and which refusal comes first.
+- That a move's erasure is made before its insertion, which the proofs take from the code.
+- Which way out is named, when there are several, and the count of right guesses at a duel's end.
 - The game's numbers: 6 frames, 30 steps, five cards, four turns each and two rounds to win. The
   proofs take these from the code, as they do the deck, the starting program, and that a routine's
   name leads to its own cards and places.
-- That a duel reaches its end, what a topple reveals, whether you had a way out, the exit codes, and
-  how good the traps are.
+- That a duel reaches its end, what a topple reveals, that yours is followed by word of a way out,
+  the exit codes, and how good the traps are.
 
 That the shuffle is even is left to Stet's library, and isn't tested here.
