@@ -1,16 +1,14 @@
 # Notes
 
 ## Open questions
-The ticket for `--learn` left these open, so they were decided here. The owner may want them otherwise.
-- **What does `back` do when there's nothing to undo?** It says `Insert a card first.`, with `--learn`
-  too, and doesn't show the board.
-- **Should the prompt's example follow an erasure?** It always says `at C3`, since the ticket doesn't
-  change that line. Erasing can leave C too short to have a C3, and then the example is refused, at no
-  cost, like any other place that isn't there.
+- **May `--short` hide how deep a run went?** The ticket says to leave out a long trace's middle, but
+  that's often the only part that reaches the predicted depth, and rule 2 says that the trace shows it.
+  So rule 2 wins: if none of the first four and last four steps is at the run's depth, the first step
+  that is stays too. Such a trace takes 10 or 11 lines, and any other long one takes 9.
 
 ## Rules that must always hold
 1. Every run ends: it returns, overflows the stack, or reaches the stated step limit.
-2. The depth that the computer predicts for a run is the depth that the run's trace shows.
+2. The depth that the computer predicts for a run is the depth that the run's trace shows, even folded.
 3. An overflow shows the exact chain of calls that caused it.
 4. A turn inserts one card and spends one number, both from my own hand. With `--learn`, it may first
    erase one card. A move or an erasure that's refused costs me nothing.
@@ -25,6 +23,8 @@ The ticket for `--learn` left these open, so they were decided here. The owner m
     answered. My guess is marked right exactly when the run bears it out.
 11. My stars are this round's right guesses, less 2 for each erasure that I kept, and never fewer than 0.
 12. I'm told that I was trapped only if no turn that I could afford was safe.
+13. In a folded trace, each step is either shown, in its order, or counted once among those left out.
+14. `--short` changes only the lines of traces, and never a deal, a move, a point or a star.
 
 ## Other rules
 - You go first in rounds 1 and 3, and the computer in round 2. A tied round goes to whoever went first.
@@ -36,6 +36,7 @@ The ticket for `--learn` left these open, so they were decided here. The owner m
 - An overflow's depth is 6, since the seventh frame never gets onto the stack.
 - The prediction for your own run is shown only once you can no longer take the move back. With
   `--practice`, `depths` tells you sooner.
+- `back` with nothing to undo says `Insert a card first.`, and doesn't show the board.
 - Commands and guesses ignore capitals, brackets, commas and the word "at", so `B(7)` and `b7` both
   run B. A line has no greatest length.
 - Between rounds, `rules` and `quit` work, and any other command is told that the round is over.
@@ -53,6 +54,12 @@ With `--learn`:
 - `erase B2` is a command only with `--learn`. Any card may go, even a routine's only one.
 - An erasure is refused for the first of these that applies: you've inserted, you've already erased
   in this turn, there's no card there, or you have fewer than 2 stars.
+- The insertion prompt's example names C3, or C's last place while erasing has left it without a C3.
 - `back` undoes the whole turn so far, returns its stars and shows the board.
 - A way out is judged from the program and the stars that your turn began with. It erases only if no
   other move was safe, and then at the first place that helps, going down A, then B, then C.
+
+With `--short`:
+- A trace of more than 12 steps is folded to at most 12 lines, whoever's run it is and however it ends.
+  Its first four steps and its last four always stay, with their own numbers.
+- Each stretch that's left out gets one line, even a single step: `1 step left out`.
