@@ -399,6 +399,11 @@ test "the owner's example games print just what they should" with scenarios {
     ),
     ("practice", "--seed 1 --learn --practice", "depths;call A at A1;A 3;;long;call A at A1;A 1;6"),
     ("without_learn", "--seed 1", "erase A1;score at A1;A 3;quit"),
+    (
+      "example_place",
+      "--seed 168 --learn",
+      "call B at B1;C 3;1;1;back;erase C1;back;erase C1;shrink 1 at A3;C 1;1;1;erase C1;quit",
+    ),
   )
 
   (_, transcript) =

@@ -154,7 +154,12 @@ fn round_points(state: Round) -> Text {
 fn numbers(held: [Number]) -> Text { held.map(number => "{number}").join(" ") }
 
 pub fn insertion_prompt(view: View) -> Text {
-  "Insert which card, and where? For example: {view.hand.cards[0]} at C3"
+  "Insert which card, and where? For example: {view.hand.cards[0]} at {example_place(view.program)}"
+}
+
+// This is C3, unless erasing has left C too short to have one.
+fn example_place(program: Program) -> Place {
+  Place { routine: :c, line: min(2, program.cards(:c).size) }
 }
 
 pub fn run_prompt(view: View) -> Text {

@@ -86,6 +86,14 @@ test "a player with no safe move is told so" {
     == "You were trapped: none of your moves was safe."
 }
 
+test "the prompt's example is C3, or the last place of a shorter C" {
+  (size, place) = each((0, "C1"), (1, "C2"), (2, "C3"), (3, "C3"))
+  program = program_of([], [], List.filled(size, Card.score))
+  hand = round.Hand { cards: [:score], numbers: [3] }
+  expect insertion_prompt(View { program, hand, unseen: [1], is_last_turn: false })
+    == "Insert which card, and where? For example: score at {place}"
+}
+
 test "the rules state both limits, and fit in 80 columns" {
   text = rules(each(false, true))
   expect text.contains("6 frames") and text.contains("30 steps")

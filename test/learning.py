@@ -78,6 +78,8 @@ class Duel:
         assert listed_program(self.text[self.text.rindex("  A(n):") :]) == program, self.text
         assert f"Points: {score_line(self.points)}\n" in self.text, self.text
         assert self.text.endswith(f")\nYour stars:   {stars}\n"), self.text
+        place = "C3" if len(program["C"]) >= 2 else f"C{len(program['C']) + 1}"
+        assert self.prompt.endswith(f": {held_cards(self.text)[0]} at {place}\n"), self.prompt
 
     def run(self, player, routine, number, is_asked=True, last_line=None):
         """Answers the question about a run. Returns if it toppled, and drops what's been checked."""
