@@ -1,6 +1,7 @@
 // Who Topples the Stack: a card duel against the computer, played a line at a time.
 import cli
 import io
+import ./fold { Folding }
 import ./screen
 import ./session { Left, Session }
 
@@ -9,6 +10,7 @@ data Options {
   seed: u64?,      // deal the same cards as in an earlier game
   practice: Bool,  // let the depths command show the computer's predictions
   learn: Bool,     // guess how deep each run goes, to earn stars that can erase cards
+  short: Bool,     // fold long traces, so that each takes at most 12 lines
 }
 
 Options is cli.Cli { seed as "--seed N" }
@@ -32,7 +34,7 @@ fn main() -> u8 {
   seed = options.seed else u64(Random.below(1_000_000))
   Console.print("{screen.rules(options.learn)}\n\nTo get these deals again, use --seed {seed}.")
 
-  var game = Session.new(seed, options.practice, options.learn)
+  var game = Session.new(seed, options.practice, options.learn, Folding.new(options.short))
   game.play_duel() catch e {
     match e {
       Left(_) => Console.print("You leave the duel unfinished.")

@@ -374,6 +374,10 @@ test "the way out goes by the program and the stars that the turn began with" wi
   })
 }
 
+test "--help mentions --short" with scenarios {
+  with_game(() => { expect play("", "--help").contains("  --short ") })
+}
+
 // The owner's examples. Each file has all that a game prints after its rules.
 const transcripts = embed "../test/transcripts/"
 
@@ -404,6 +408,12 @@ test "the owner's example games print just what they should" with scenarios {
       "--seed 168 --learn",
       "call B at B1;C 3;1;1;back;erase C1;back;erase C1;shrink 1 at A3;C 1;1;1;erase C1;quit",
     ),
+    ("short_13_steps", "--seed 268 --short", "call A at C2;C 5"),
+    ("short_30_steps", "--seed 389 --short", "call B at B3;C 9"),
+    ("short_overflow", "--seed 142 --short", "call A at A2;B 9;score at A2;C 8"),
+    ("short_too_long", "--seed 4 --practice --short", "depths;call A at A3;A 6;rules"),
+    ("short_learn", "--seed 170 --learn --short", "call A at A3;A 3;5;4"),
+    ("without_short", "--seed 268", "call A at C2;C 5"),
   )
 
   (_, transcript) =

@@ -1,6 +1,7 @@
 // Turns the game's state into text. Each function returns whole lines, without a final newline.
 import ./chart { Chart }
 import ./duel { Duel, wins_needed }
+import ./fold { Folding }
 import ./machine { Frame, Run, Step }
 import ./outcome { Guess, Number, Outcome, bears_out, highest_number, stack_limit, step_limit }
 import ./program { Place, Program, Routine }
@@ -30,14 +31,20 @@ fn row(cells: [Text]) -> Text {
   "  {cells.map(cell => cell.pad_end(column_width)).join("").trim_end()}"
 }
 
-// Shows each step of a run beside a gauge of the stack, and then how the run ended.
-pub fn run_report(program: Program, run: Run) -> Text {
+// Shows a run's steps beside a gauge of the stack, and then how the run ended.
+pub fn run_report(program: Program, run: Run, folding: Folding) -> Text {
   proved require any routine: Routine {
     any number: Number { run == machine.run(program, routine, number) }
   }
 
   var lines: List<Text> = ["  step  stack"]
-  for index, step in run.trace { lines.push(step_line(index + 1, step)) }
+  for row in folding.rows(run.trace) {
+    lines.push(match row {
+      :step(index) => step_line(index + 1, run.trace[index])
+      :left_out(count) => "   ...  {count.with_noun("step", "steps")} left out"
+    })
+  }
+
   outcome = run.outcome
   lines.push(match outcome.ending {
     :returned =>

@@ -2,8 +2,8 @@ import ./computer
 import ./program { Card }
 import ./samples { doubling, program_of }
 
-fn report(program: Program, routine: Routine, number: Number) -> Text {
-  run_report(program, machine.run(program, routine, number))
+fn report(program: Program, routine: Routine, number: Number, is_short: Bool = false) -> Text {
+  run_report(program, machine.run(program, routine, number), Folding.new(is_short))
 }
 
 test "routines of different lengths are listed side by side" {
@@ -57,6 +57,25 @@ test "an overflow shows its chain, without the calls that returned" {
 expect report(doubling(), :a, 4)
   .ends_with("TOO LONG! The run reached depth 4, and isn't done after 30 steps.")
 
+test "a folded trace keeps the step that shows its depth" {
+  program = program_of(List.filled(5, Card.score) + [:call(:b)] + List.filled(7, Card.shrink(1)))
+  expect report(program, :a, 9, is_short: true) == """
+      step  stack
+         1  #.....  A1 score: +1
+         2  #.....  A2 score: +1
+         3  #.....  A3 score: +1
+         4  #.....  A4 score: +1
+       ...  1 step left out
+         6  ##....  A6 call B: enters B(9)
+       ...  3 steps left out
+        10  #.....  A10 shrink 1: n = 5
+        11  #.....  A11 shrink 1: n = 4
+        12  #.....  A12 shrink 1: n = 3
+        13  #.....  A13 shrink 1: n = 2
+    Returned: depth 2 + 5 scored = 7 points.
+    """
+}
+
 test "the printed gauge peaks at the run's depth" (
   a: List<Card>,
   b: List<Card>,
@@ -64,7 +83,7 @@ test "the printed gauge peaks at the run's depth" (
   number: Number,
 ) {
   program = program_of(a + [:score], b, c)
-  peak = report(program, :a, number).lines().map(line => line.count("#")).max()
+  peak = report(program, :a, number, each(false, true)).lines().map(line => line.count("#")).max()
   expect peak == machine.run(program, :a, number).outcome.depth
 }
 

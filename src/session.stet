@@ -5,6 +5,7 @@ import ./chart { Chart }
 import ./command { Command }
 import ./computer
 import ./duel { Duel, wins_needed }
+import ./fold { Folding }
 import ./machine
 import ./meaning { course_of, whole_run }
 import ./outcome { Guess, Outcome, bears_out }
@@ -20,12 +21,13 @@ pub type Session {
   rng: Rng,
   pub readonly is_practice: Bool,
   pub readonly is_learning: Bool,
+  pub readonly folding: Folding,
   has_seen_depths: Bool = false,        // In the human's latest turn.
   pub readonly marks: List<Bool> = [],  // Whether each of the duel's guesses was right.
 }
 
-pub fn Session.new(seed: u64, is_practice: Bool, is_learning: Bool) -> Session {
-  Session { input: io.stdin(), rng: random.new(seed), is_practice, is_learning }
+pub fn Session.new(seed: u64, is_practice: Bool, is_learning: Bool, folding: Folding) -> Session {
+  Session { input: io.stdin(), rng: random.new(seed), is_practice, is_learning, folding }
 }
 
 pub fn Session.play_duel(edit self) {
@@ -197,7 +199,7 @@ fn Session.play_and_show(
   proved require is_legal(state.view(state.to_move()), move)
   proved require course_of(predicted)
     == whole_run(move.applied_to(state.program), move.routine, move.number)
-  claim io.printed() == account_of(state.program, move, guess, state.stars).bytes
+  claim io.printed() == account_of(state.program, move, guess, state.stars, @folding).bytes
 
   // The guess is the one that the round judges, and a pass isn't counted.
   claim before Round.play(_, _, judged) { judged == guess }
@@ -206,7 +208,7 @@ fn Session.play_and_show(
 
   Console.print(screen.prediction(move, predicted))
   run = state.play(move, guess) catch _ { panic("each move is checked before it's played") }
-  Console.print(screen.run_report(state.program, run))
+  Console.print(screen.run_report(state.program, run, @folding))
   if guess is some(made) {
     @marks.push(made == run.outcome.answer())
     Console.print(screen.verdict(made, run.outcome, state.stars))
@@ -434,8 +436,8 @@ spec fn is_turn_of(state: Round, player: Player) -> Bool {
 
 // What's printed for a move whose card is in `program`: the true outcome as the prediction, then
 // the machine's own run, and then the verdict on any guess.
-fn account_of(program: Program, move: Move, guess: Guess?, stars: Int) -> Text {
+fn account_of(program: Program, move: Move, guess: Guess?, stars: Int, folding: Folding) -> Text {
   run = machine.run(program, move.routine, move.number)
   verdict = if guess is some(made) { "{screen.verdict(made, run.outcome, stars)}\n" } else { "" }
-  "{screen.prediction(move, run.outcome)}\n{screen.run_report(program, run)}\n{verdict}"
+  "{screen.prediction(move, run.outcome)}\n{screen.run_report(program, run, folding)}\n{verdict}"
 }
