@@ -30,6 +30,11 @@ fn main() -> u8 {
     last cli.read<Options> returned options and game.is_learning == options.learn
   }
 
+  // Traces are folded just if --short was given.
+  claim before Session.play_and_show(game) {
+    last cli.read<Options> returned options and game.folding == Folding.new(options.short)
+  }
+
   options = cli.read<Options>("topple") catch e { return cli.report(e) }
   seed = options.seed else u64(Random.below(1_000_000))
   Console.print("{screen.rules(options.learn)}\n\nTo get these deals again, use --seed {seed}.")

@@ -166,6 +166,9 @@ pub fn insertion_prompt(view: View) -> Text {
 
 // This is C3, unless erasing has left C too short to have one.
 fn example_place(program: Program) -> Place {
+  claim result.routine == :c and program.has_place(result)
+  claim result.line == 2 or (result.line < 2 and not program.has_card(result))
+
   Place { routine: :c, line: min(2, program.cards(:c).size) }
 }
 

@@ -38,6 +38,10 @@ pub fn Session.play_duel(edit self) {
   claim never uses screen.verdict except [Session.play_and_show]
   claim never uses Log
 
+  // Only a run's report can tell whether --short was given.
+  claim never uses Folding.rows except [screen.run_report]
+  claim never uses Folding.new
+
   // The players take turns to go first, and the first to win two rounds wins the duel.
   claim before Session.play_round(_, first) {
     (first == :human) == (Session.play_round.calls.size % 2 == 0)
