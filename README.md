@@ -8,6 +8,7 @@ or goes on too long forfeits the round.
     tmp/main --seed 1      # the same deals every time
     tmp/main --practice    # lets you type `depths` to see what each run would do
     tmp/main --learn       # asks how deep each run will go, and rewards you for being right
+    tmp/main --short       # folds long traces, and can be given with any of the others
 
 ## Rules
 The program has three routines, each with its own counter `n`. Every round starts from this:
@@ -55,6 +56,28 @@ The game shows the computer's prediction, each step of the run, and then:
 
 After you topple, the computer shows a safe move if you had one, and reveals its depths and numbers.
 
+## Short traces
+With `--short`, a trace of more than 12 steps is folded to at most 12 lines. Its first four steps and
+its last four stay, and the middle is left out. If none of those eight shows how deep the run went,
+the first step that does stays too, so that you can still check the prediction:
+
+    The computer predicts that C(4) will reach depth 6 and return.
+      step  stack
+         1  ##....  C1 call A: enters A(4)
+         2  ##....  | A1 shrink 1: n = 3
+         3  ###...  | A2 call B: enters B(3)
+         4  ###...  | | B1 shrink 1: n = 2
+       ...  3 steps left out
+         8  ######  | | | | A2 call B: enters B(1)
+       ...  2 steps left out
+        11  ####..  | | | C2 shrink 1: n = 1
+        12  ####..  | | | C3 score: +1
+        13  #.....  C2 shrink 1: n = 3
+        14  #.....  C3 score: +1
+    Returned: depth 6 + 2 scored = 8 points.
+
+An overflow's chain of calls is never folded.
+
 ## Learning
 With `--learn`, tracing a run correctly is what wins. Before every run, yours or the computer's,
 you're asked:
@@ -79,8 +102,8 @@ The duel ends by saying how many of your guesses were right.
 src/meaning.stet, which says what a run means by plain recursion.
 - Every run ends: it returns, overflows with six frames on the stack, or stops after exactly 30 steps
   (src/machine.stet).
-- The trace has every step in order, each with its true place, card, effect, counter and depth
-  (src/machine.stet).
+- Before any folding, the trace has every step in order, each with its true place, card, effect,
+  counter and depth (src/machine.stet).
 - After an overflow, the stack is the very chain of calls that the run was in, from its own call to
   the one that had no room (src/machine.stet).
 - The computer's predicted depth is the greatest depth in the run's trace. It predicts the ending,
@@ -88,6 +111,15 @@ src/meaning.stet, which says what a run means by plain recursion.
   (src/computer.stet).
 - For each move of either player, the prediction that's printed is made from the true outcome, and
   the report from the machine's own run (src/session.stet). Putting those into words is only tested.
+
+**Folding** (src/fold.stet, src/session.stet and src/main.stet). These are about which steps are chosen
+to be shown. Printing them is only tested.
+- Each step is either shown, in its order, or counted once among those left out.
+- Steps are only left out with `--short`, and only of a trace that has more than 12. That then takes at
+  most 12 lines, which include its first four steps, its last four, and one of its deepest.
+- A step from the middle only stays if it's deeper than all the others that are shown.
+- Once the duel has begun, only the code that writes a run's report can tell whether `--short` was
+  given. So the code that deals, moves and counts points and stars can't.
 
 **Rounds and duels** (src/round.stet, src/outcome.stet and src/session.stet).
 - Each player is dealt five cards from the deck and four numbers, and no number is dealt twice.
@@ -111,6 +143,7 @@ src/meaning.stet, which says what a run means by plain recursion.
   than 0. The computer never erases.
 - A move has at most one erasure, which is the one that you typed and didn't take back. Until then,
   the board is made from the program and the stars that it leaves.
+- The place in the prompt's example is C3, or C's last place if there's no C3.
 - A way out is a safe turn that you could afford when your turn began, and it only erases if no other
   was safe. You're told that you were trapped exactly when there was none (src/computer.stet).
 
@@ -135,6 +168,9 @@ that the ordinary functions which the claims call, such as `Move.applied_to`, re
   of depths. test/duels.py plays 60 duels against the built program, and checks each prediction, run
   report, listing, score and result against its own model. test/learning.py does the like for 150
   duels with `--learn`, and test/transcripts/ has the owner's example games.
+- That `--short` leaves the seed, the printed rules and the rest of a report as they were, that each
+  stretch that's left out gets just one line, and which of the deepest steps stays. test/folding.py
+  plays 200 duels with and without it, and compares all that they print.
 - Reading a line as a command or a guess, that each gets an answer, and which refusal comes first.
 - That a move's erasure is made before its insertion, which the proofs take from the code.
 - Which way out is named, when there are several, and the count of right guesses at a duel's end.
