@@ -118,7 +118,7 @@ to be shown. Printing them is only tested.
 - Steps are only left out with `--short`, and only of a trace that has more than 12. That then takes at
   most 12 lines, which include its first four steps, its last four, and one of its deepest.
 - A step from the middle only stays if it's deeper than all the others that are shown.
-- Once the duel has begun, only the code that writes a run's report can tell whether `--short` was
+- While the duel is played, only the code that writes a run's report can tell whether `--short` was
   given. So the code that deals, moves and counts points and stars can't.
 
 **Rounds and duels** (src/round.stet, src/outcome.stet and src/session.stet).
