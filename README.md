@@ -98,8 +98,11 @@ If only an erasure could have saved you from a topple, and you could afford it, 
 The duel ends by saying how many of your guesses were right.
 
 ## What's proved
+The proofs are about what the game works out, and when it prints it. Turning that into text is only
+tested, and that includes putting the right name or number in each line.
+
 **Runs.** These hold for every program, and not just those that the deck can build. They rest on
-src/meaning.stet, which says what a run means by plain recursion.
+src/meaning.stet, which defines a run by plain recursion.
 - Every run ends: it returns, overflows with six frames on the stack, or stops after exactly 30 steps
   (src/machine.stet).
 - Before any folding, the trace has every step in order, each with its true place, card, effect,
@@ -107,16 +110,15 @@ src/meaning.stet, which says what a run means by plain recursion.
 - After an overflow, the stack is the very chain of calls that the run was in, from its own call to
   the one that had no room (src/machine.stet).
 - The computer's predicted depth is the greatest depth in the run's trace. It predicts the ending,
-  the steps and the score rightly too (src/chart.stet). So does the plan for its own move
-  (src/computer.stet).
-- For each move of either player, the prediction that's printed is made from the true outcome, and
-  the report from the machine's own run (src/session.stet). Putting those into words is only tested.
+  the steps and the score rightly too, for your runs and for its own (src/chart.stet,
+  src/computer.stet).
+- After each move of either player, the prediction and the report that are printed are made from that
+  very run (src/session.stet).
 
-**Folding** (src/fold.stet, src/session.stet and src/main.stet). These are about which steps are chosen
-to be shown. Printing them is only tested.
+**Folding** (src/fold.stet, src/session.stet and src/main.stet).
 - Each step is either shown, in its order, or counted once among those left out.
-- Steps are only left out with `--short`, and only of a trace that has more than 12. That then takes at
-  most 12 lines, which include its first four steps, its last four, and one of its deepest.
+- Steps are only left out with `--short`, and only from a trace of more than 12 steps. Such a trace
+  takes at most 12 lines, which include its first four steps, its last four, and one of its deepest.
 - A step from the middle only stays if it's deeper than all the others that are shown.
 - While the duel is played, only the code that writes a run's report can tell whether `--short` was
   given. So the code that deals, moves and counts points and stars can't.
@@ -126,26 +128,29 @@ to be shown. Printing them is only tested.
 - The players take turns. Until a round is over, a move is accepted exactly when you hold its card
   and its number, its place exists, and any erasure is of a card that's there and is one that you can
   afford. It takes just that card and number from your hand, and a refused move changes nothing.
-- Once your commands have been read, the prompts take the first legal move, just as it was read.
-- A run that returns earns its depth plus what it scored, and any other earns nothing.
+- The first legal move that's read from your commands, and isn't taken back, is the one that's played.
+- A run that returns earns its depth plus what it scored, and any other earns nothing. These are the
+  points that decide the round. That the board shows the same points is only tested.
 - A topple ends the round, and the other player wins. Otherwise it lasts eight turns, more points win
   it, counting 2 for each star that you have left, and a tie goes to whoever went first.
-- The players take turns to go first, starting with you. Whoever is named as the duel's winner has
-  won two rounds, and the other player hasn't.
+- The players take turns to go first, starting with you. The duel's winner has won two rounds, and the
+  other player hasn't.
 
 **Guesses, stars and erasures** (src/session.stet, src/round.stet and src/screen.stet).
 - With `--learn`, a run's prediction and report aren't printed until you've guessed or passed on that
-  very run, unless it's your own and `depths` showed a chart in that turn. Then, and without
-  `--learn`, you aren't asked. The code that asks neither runs the program nor charts it.
+  very run. The code that asks you neither runs the program nor charts it.
+- The one exception is your own run, if `depths` showed a chart in that turn: you aren't asked about
+  it. Without `--learn`, you're never asked.
 - Once your reply has been read, it's the one that's judged. You're told `Right!` exactly when the run
   bears it out, and a pass gets no verdict.
 - Your stars are this round's right guesses, less 2 for each erasure that was played, and never fewer
   than 0. The computer never erases.
-- A move has at most one erasure, which is the one that you typed and didn't take back. Until then,
-  the board is made from the program and the stars that it leaves.
+- A move has at most one erasure, which is the one that you typed and didn't take back. While it
+  stands, the board is drawn without that card and those 2 stars.
 - The place in the prompt's example is C3, or C's last place if there's no C3.
 - A way out is a safe turn that you could afford when your turn began, and it only erases if no other
-  was safe. You're told that you were trapped exactly when there was none (src/computer.stet).
+  was safe. You're only told that you were trapped if there was no way out (src/computer.stet). That
+  you're told one or the other whenever you topple is only tested.
 
 **Fair play.**
 - The computer plays the move that it chose from its own view, which doesn't depend on your hand
@@ -153,15 +158,17 @@ to be shown. Printing them is only tested.
 - During a round, all that you're shown of the computer's hand is the moves that it plays. The board
   doesn't depend on that hand, and the code that asks for your move isn't given it. If nobody
   topples, the round's ending doesn't show it either (src/session.stet, src/screen.stet). This leaves
-  out the seed, which is printed at the start, and the generator that it starts: the deals can be
-  worked out from either.
+  out the seed, which is printed at the start, and the state of the shuffler: the deals can be worked
+  out from either.
 - The computer does hold all but one of the numbers that you haven't seen (src/round.stet).
 - While you choose a move, `depths` shows a chart only with `--practice`, and it's the chart of the
   program as it then stands (src/main.stet, src/session.stet).
 
 **No input crashes the game** (src/main.stet). So the computer always has a move, and its chart has
-every routine and number. This leaves out running out of memory or of the native stack, and supposes
-that the ordinary functions which the claims call, such as `Move.applied_to`, return.
+every routine and number. This leaves out running out of memory, or out of the real machine's stack.
+
+Many of these proofs assume that making a move's erasure and insertion (`Move.applied_to`) finishes
+normally.
 
 ## What's only tested
 - The wording and layout of all that's printed, including the lines of a trace, a chain and the chart
@@ -177,7 +184,6 @@ that the ordinary functions which the claims call, such as `Move.applied_to`, re
 - The game's numbers: 6 frames, 30 steps, five cards, four turns each and two rounds to win. The
   proofs take these from the code, as they do the deck, the starting program, and that a routine's
   name leads to its own cards and places.
-- That a duel reaches its end, what a topple reveals, that yours is followed by word of a way out,
-  the exit codes, and how good the traps are.
+- That a duel reaches its end, what a topple reveals, the exit codes, and how good the traps are.
 
 That the shuffle is even is left to Stet's library, and isn't tested here.
