@@ -3,16 +3,8 @@
 import random
 import server/scenarios { becomes_true, run_command, start_command }
 import ./computer
+import ./games { play, with_game }
 import ./round { Hand, Player, Round }
-
-// Returns what a game prints, which has to end without an error.
-fn play(input: Str, options: Str = "--seed 1") -> Text {
-  result = run_command(options, input: input)
-  expect result.exit_code == 0 and result.stderr == ""
-  result.stdout
-}
-
-fn with_game(scene: fn()) { scenarios.run(main, autostart: false, scene) }
 
 test "a turn is predicted, run and answered" with scenarios {
   with_game(() => {
@@ -376,50 +368,4 @@ test "the way out goes by the program and the stars that the turn began with" wi
 
 test "--help mentions --short" with scenarios {
   with_game(() => { expect play("", "--help").contains("  --short ") })
-}
-
-// The owner's examples. Each file has all that a game prints after its rules.
-const transcripts = embed "../test/transcripts/"
-
-test "the owner's example games print just what they should" with scenarios {
-  (name, options, input) = each(
-    ("guess_first", learning, "score at A1;A 3;back;depths;7;;board;3;pass"),
-    (
-      "erase_and_back",
-      "--seed 147 --learn",
-      "erase A1;erase A3;score at B1;erase A1;A 3;3;5;erase B1;erase A1;back;erase B1;call A at A1;back;quit",
-    ),
-    (
-      "empty_routine",
-      "--seed 3 --learn",
-      "score at C1;A 2;2;5;erase A1;score at C1;A 3;4;4;erase A1;shrink 2 at C1;A 6;1;1",
-    ),
-    ("way_out", "--seed 147 --learn", "score at B1;A 3;3;5;call C at A2;A 9;OVER;erase A1;;6"),
-    ("trapped", "--seed 15 --learn", "shrink 2 at B2;A 8;5;5;call B at A2;A 2;over"),
-    (
-      "stars_tie",
-      "--seed 135 --learn",
-      "shrink 2 at B1;A 6;3;6;shrink 1 at A3;C 5;5;5;shrink 1 at A4;C 8;1;1;call B at B5;C 7;1;2",
-    ),
-    ("practice", "--seed 1 --learn --practice", "depths;call A at A1;A 3;;long;call A at A1;A 1;6"),
-    ("without_learn", "--seed 1", "erase A1;score at A1;A 3;quit"),
-    (
-      "example_place",
-      "--seed 168 --learn",
-      "call B at B1;C 3;1;1;back;erase C1;back;erase C1;shrink 1 at A3;C 1;1;1;erase C1;quit",
-    ),
-    ("short_13_steps", "--seed 268 --short", "call A at C2;C 5"),
-    ("short_30_steps", "--seed 389 --short", "call B at B3;C 9"),
-    ("short_overflow", "--seed 142 --short", "call A at A2;B 9;score at A2;C 8"),
-    ("short_too_long", "--seed 4 --practice --short", "depths;call A at A3;A 6;rules"),
-    ("short_learn", "--seed 170 --learn --short", "call A at A3;A 3;5;4"),
-    ("without_short", "--seed 268", "call A at C2;C 5"),
-  )
-
-  (_, transcript) =
-    transcripts.first_where(file => file.0 == "{name}.txt") else panic("no such file")
-  expected = "{screen.rules(options.contains("--learn"))}\n\n{transcript.utf8_lossy()}"
-  with_game(() => {
-    expect play("{input.replace(";", "\n")}\n", options) == expected
-  })
 }

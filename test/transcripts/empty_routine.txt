@@ -1,3 +1,4 @@
+$ tmp/main --seed 3 --learn
 To get these deals again, use --seed 3.
 
 ===== Round 1 (rounds won: you 0, computer 0) =====
@@ -13,13 +14,16 @@ Your cards:   call C, score, score, shrink 2, shrink 2
 Your numbers: 2 3 6 8   (the computer holds all but one of 1 4 5 7 9)
 Your stars:   0
 Insert which card, and where? For example: call C at C3
+> score at C1
   A(n):             B(n):             C(n):
   A1  shrink 1      B1  shrink 1      C1  score
   A2  call B        B2  call C        C2  shrink 1
   A3  .             B3  .             C3  score
                                       C4  .
 Run which routine, with which number? For example: A 2 (or back)
+> A 2
 How deep will A(2) go? Type 1 to 6, over, long or pass.
+> 2
 The computer predicts that A(2) will reach depth 2 and return.
   step  stack
      1  #.....  A1 shrink 1: n = 1
@@ -37,6 +41,7 @@ Right! Your stars: 1.
                                       C4  score
                                       C5  .
 How deep will C(5) go? Type 1 to 6, over, long or pass.
+> 5
 The computer predicts that C(5) will reach depth 5 and return.
   step  stack
      1  #.....  C1 score: +1
@@ -75,6 +80,7 @@ Your cards:   call C, score, shrink 2, shrink 2
 Your numbers: 3 6 8   (the computer holds all but one of 1 4 7 9)
 Your stars:   2
 Insert which card, and where? For example: call C at C3
+> erase A1
   A(n):             B(n):             C(n):
   A1  call B        B1  shrink 1      C1  score
   A2  .             B2  call C        C2  shrink 1
@@ -87,6 +93,7 @@ Your cards:   call C, score, shrink 2, shrink 2
 Your numbers: 3 6 8   (the computer holds all but one of 1 4 7 9)
 Your stars:   0
 Insert which card, and where? For example: call C at C3
+> score at C1
   A(n):             B(n):             C(n):
   A1  call B        B1  shrink 1      C1  score
   A2  .             B2  call C        C2  score
@@ -95,7 +102,9 @@ Insert which card, and where? For example: call C at C3
                                       C5  score
                                       C6  .
 Run which routine, with which number? For example: A 3 (or back)
+> A 3
 How deep will A(3) go? Type 1 to 6, over, long or pass.
+> 4
 The computer predicts that A(3) will reach depth 4 and return.
   step  stack
      1  ##....  A1 call B: enters B(3)
@@ -124,6 +133,7 @@ Right! Your stars: 1.
                                       C6  score
                                       C7  .
 How deep will B(4) go? Type 1 to 6, over, long or pass.
+> 4
 The computer predicts that B(4) will reach depth 4 and return.
   step  stack
      1  #.....  B1 shrink 1: n = 3
@@ -174,6 +184,7 @@ Your cards:   call C, shrink 2, shrink 2
 Your numbers: 6 8   (the computer holds all but one of 1 7 9)
 Your stars:   2
 Insert which card, and where? For example: call C at C3
+> erase A1
   A(n):             B(n):             C(n):
   A1  .             B1  shrink 1      C1  score
                     B2  call C        C2  score
@@ -188,6 +199,7 @@ Your cards:   call C, shrink 2, shrink 2
 Your numbers: 6 8   (the computer holds all but one of 1 7 9)
 Your stars:   0
 Insert which card, and where? For example: call C at C3
+> shrink 2 at C1
   A(n):             B(n):             C(n):
   A1  .             B1  shrink 1      C1  shrink 2
                     B2  call C        C2  score
@@ -198,7 +210,9 @@ Insert which card, and where? For example: call C at C3
                                       C7  score
                                       C8  .
 Run which routine, with which number? For example: A 6 (or back)
+> A 6
 How deep will A(6) go? Type 1 to 6, over, long or pass.
+> 1
 The computer predicts that A(6) will reach depth 1 and return.
   step  stack
 Returned: depth 1 + 0 scored = 1 point.
@@ -215,6 +229,7 @@ Right! Your stars: 1.
                                       C7  score
                                       C8  .
 How deep will A(9) go? Type 1 to 6, over, long or pass.
+> 1
 The computer predicts that A(9) will reach depth 1 and return.
   step  stack
 Returned: depth 1 + 0 scored = 1 point.

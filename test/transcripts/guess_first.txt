@@ -1,3 +1,4 @@
+$ tmp/main --seed 1 --learn
 To get these deals again, use --seed 1.
 
 ===== Round 1 (rounds won: you 0, computer 0) =====
@@ -13,27 +14,35 @@ Your cards:   call A, call B, call C, score, shrink 1
 Your numbers: 3 5 6 9   (the computer holds all but one of 1 2 4 7 8)
 Your stars:   0
 Insert which card, and where? For example: call A at C3
+> score at A1
   A(n):             B(n):             C(n):
   A1  score         B1  shrink 1      C1  shrink 1
   A2  shrink 1      B2  call C        C2  score
   A3  call B        B3  .             C3  .
   A4  .
 Run which routine, with which number? For example: A 3 (or back)
+> A 3
 How deep will A(3) go? Type 1 to 6, over, long or pass.
+> back
 Guess first.
 How deep will A(3) go? Type 1 to 6, over, long or pass.
+> depths
 Guess first.
 How deep will A(3) go? Type 1 to 6, over, long or pass.
+> 7
 Guess first.
 How deep will A(3) go? Type 1 to 6, over, long or pass.
+>
 Guess first.
 How deep will A(3) go? Type 1 to 6, over, long or pass.
+> board
   A(n):             B(n):             C(n):
   A1  score         B1  shrink 1      C1  shrink 1
   A2  shrink 1      B2  call C        C2  score
   A3  call B        B3  .             C3  .
   A4  .
 How deep will A(3) go? Type 1 to 6, over, long or pass.
+> 3
 The computer predicts that A(3) will reach depth 3 and return.
   step  stack
      1  #.....  A1 score: +1
@@ -53,6 +62,7 @@ Right! Your stars: 1.
   A3  call B        B3  .             C3  score
   A4  .                               C4  .
 How deep will B(4) go? Type 1 to 6, over, long or pass.
+> pass
 The computer predicts that B(4) will reach depth 6 and return.
   step  stack
      1  #.....  B1 shrink 1: n = 3

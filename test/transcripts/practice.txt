@@ -1,3 +1,4 @@
+$ tmp/main --seed 1 --learn --practice
 To get these deals again, use --seed 1.
 
 ===== Round 1 (rounds won: you 0, computer 0) =====
@@ -13,18 +14,21 @@ Your cards:   call A, call B, call C, score, shrink 1
 Your numbers: 3 5 6 9   (the computer holds all but one of 1 2 4 7 8)
 Your stars:   0
 Insert which card, and where? For example: call A at C3
+> depths
 Depths for this program:
   n     1     2     3     4     5     6     7     8     9
   A     1     2     3     3     3     3     3     3     3
   B     1     2     2     2     2     2     2     2     2
   C     1     1     1     1     1     1     1     1     1
 Insert which card, and where? For example: call A at C3
+> call A at A1
   A(n):             B(n):             C(n):
   A1  call A        B1  shrink 1      C1  shrink 1
   A2  shrink 1      B2  call C        C2  score
   A3  call B        B3  .             C3  .
   A4  .
 Run which routine, with which number? For example: A 3 (or back)
+> A 3
 The computer predicts that A(3) will reach depth 6 and overflow.
   step  stack
      1  ##....  A1 call A: enters A(3)
@@ -53,6 +57,7 @@ The computer still held 2 4 7 8.
 You forfeit, so the computer wins the round.
 
 Press Enter for the next round.
+>
 
 ===== Round 2 (rounds won: you 0, computer 1) =====
 
@@ -63,6 +68,7 @@ Press Enter for the next round.
   A3  .             B3  .             C3  score
                                       C4  .
 How deep will C(3) go? Type 1 to 6, over, long or pass.
+> long
 The computer predicts that C(3) will reach depth 6 and return.
   step  stack
      1  ##....  C1 call B: enters B(3)
@@ -95,13 +101,16 @@ Your cards:   call A, score, shrink 1, shrink 1, shrink 2
 Your numbers: 1 4 6 8   (the computer holds all but one of 2 5 7 9)
 Your stars:   0
 Insert which card, and where? For example: call A at C3
+> call A at A1
   A(n):             B(n):             C(n):
   A1  call A        B1  shrink 1      C1  call B
   A2  shrink 1      B2  call C        C2  shrink 1
   A3  call B        B3  .             C3  score
   A4  .                               C4  .
 Run which routine, with which number? For example: A 1 (or back)
+> A 1
 How deep will A(1) go? Type 1 to 6, over, long or pass.
+> 6
 The computer predicts that A(1) will reach depth 6 and overflow.
   step  stack
      1  ##....  A1 call A: enters A(1)

@@ -1,3 +1,4 @@
+$ tmp/main --seed 268 --short
 To get these deals again, use --seed 268.
 
 ===== Round 1 (rounds won: you 0, computer 0) =====
@@ -12,12 +13,14 @@ Points: you 0, computer 0
 Your cards:   call A, call A, call C, score, score
 Your numbers: 1 3 5 9   (the computer holds all but one of 2 4 6 7 8)
 Insert which card, and where? For example: call A at C3
+> call A at C2
   A(n):             B(n):             C(n):
   A1  shrink 1      B1  shrink 1      C1  shrink 1
   A2  call B        B2  call C        C2  call A
   A3  .             B3  .             C3  score
                                       C4  .
 Run which routine, with which number? For example: A 1 (or back)
+> C 5
 The computer predicts that C(5) will reach depth 5 and return.
   step  stack
      1  #.....  C1 shrink 1: n = 4

@@ -1,3 +1,4 @@
+$ tmp/main --seed 389 --short
 To get these deals again, use --seed 389.
 
 ===== Round 1 (rounds won: you 0, computer 0) =====
@@ -12,12 +13,14 @@ Points: you 0, computer 0
 Your cards:   call A, call A, call B, call B, score
 Your numbers: 1 6 8 9   (the computer holds all but one of 2 3 4 5 7)
 Insert which card, and where? For example: call A at C3
+> call B at B3
   A(n):             B(n):             C(n):
   A1  shrink 1      B1  shrink 1      C1  shrink 1
   A2  call B        B2  call C        C2  score
   A3  .             B3  call B        C3  .
                     B4  .
 Run which routine, with which number? For example: A 1 (or back)
+> C 9
 The computer predicts that C(9) will reach depth 1 and return.
   step  stack
      1  #.....  C1 shrink 1: n = 8

@@ -1,3 +1,4 @@
+$ tmp/main --seed 170 --learn --short
 To get these deals again, use --seed 170.
 
 ===== Round 1 (rounds won: you 0, computer 0) =====
@@ -13,13 +14,16 @@ Your cards:   call A, score, score, shrink 1, shrink 2
 Your numbers: 3 5 6 8   (the computer holds all but one of 1 2 4 7 9)
 Your stars:   0
 Insert which card, and where? For example: call A at C3
+> call A at A3
   A(n):             B(n):             C(n):
   A1  shrink 1      B1  shrink 1      C1  shrink 1
   A2  call B        B2  call C        C2  score
   A3  call A        B3  .             C3  .
   A4  .
 Run which routine, with which number? For example: A 3 (or back)
+> A 3
 How deep will A(3) go? Type 1 to 6, over, long or pass.
+> 5
 The computer predicts that A(3) will reach depth 3 and return.
   step  stack
      1  #.....  A1 shrink 1: n = 2
@@ -42,6 +46,7 @@ You guessed 5, but the answer was 3.
   A4  call A
   A5  .
 How deep will A(4) go? Type 1 to 6, over, long or pass.
+> 4
 The computer predicts that A(4) will reach depth 4 and return.
   step  stack
      1  #.....  A1 score: +1

@@ -1,3 +1,4 @@
+$ tmp/main --seed 142 --short
 To get these deals again, use --seed 142.
 
 ===== Round 1 (rounds won: you 0, computer 0) =====
@@ -12,12 +13,14 @@ Points: you 0, computer 0
 Your cards:   call A, call A, call C, score, shrink 2
 Your numbers: 2 6 8 9   (the computer holds all but one of 1 3 4 5 7)
 Insert which card, and where? For example: call A at C3
+> call A at A2
   A(n):             B(n):             C(n):
   A1  shrink 1      B1  shrink 1      C1  shrink 1
   A2  call A        B2  call C        C2  score
   A3  call B        B3  .             C3  .
   A4  .
 Run which routine, with which number? For example: A 2 (or back)
+> B 9
 The computer predicts that B(9) will reach depth 2 and return.
   step  stack
      1  #.....  B1 shrink 1: n = 8
@@ -51,6 +54,7 @@ Points: you 3, computer 8
 Your cards:   call A, call C, score, shrink 2
 Your numbers: 2 6 8   (the computer holds all but one of 1 3 4 7)
 Insert which card, and where? For example: call A at C3
+> score at A2
   A(n):             B(n):             C(n):
   A1  shrink 1      B1  shrink 1      C1  shrink 1
   A2  score         B2  call C        C2  call A
@@ -58,6 +62,7 @@ Insert which card, and where? For example: call A at C3
   A4  call B                          C4  .
   A5  .
 Run which routine, with which number? For example: A 2 (or back)
+> C 8
 The computer predicts that C(8) will reach depth 6 and overflow.
   step  stack
      1  #.....  C1 shrink 1: n = 7

@@ -1,3 +1,4 @@
+$ tmp/main --seed 4 --practice --short
 To get these deals again, use --seed 4.
 
 ===== Round 1 (rounds won: you 0, computer 0) =====
@@ -12,18 +13,21 @@ Points: you 0, computer 0
 Your cards:   call A, call C, call C, score, score
 Your numbers: 2 6 7 9   (the computer holds all but one of 1 3 4 5 8)
 Insert which card, and where? For example: call A at C3
+> depths
 Depths for this program:
   n     1     2     3     4     5     6     7     8     9
   A     1     2     3     3     3     3     3     3     3
   B     1     2     2     2     2     2     2     2     2
   C     1     1     1     1     1     1     1     1     1
 Insert which card, and where? For example: call A at C3
+> call A at A3
   A(n):             B(n):             C(n):
   A1  shrink 1      B1  shrink 1      C1  shrink 1
   A2  call B        B2  call C        C2  score
   A3  call A        B3  .             C3  .
   A4  .
 Run which routine, with which number? For example: A 2 (or back)
+> A 6
 The computer predicts that A(6) will reach depth 6 and run too long.
   step  stack
      1  #.....  A1 shrink 1: n = 5
@@ -48,6 +52,7 @@ The computer still held 1 3 4 8.
 You forfeit, so the computer wins the round.
 
 Press Enter for the next round.
+> rules
 WHO TOPPLES THE STACK
 You and the computer build one program. On your turn, insert a card anywhere
 in it. Then spend one of your numbers to run any routine, with that as its n.

@@ -1,3 +1,4 @@
+$ tmp/main --seed 135 --learn
 To get these deals again, use --seed 135.
 
 ===== Round 1 (rounds won: you 0, computer 0) =====
@@ -13,13 +14,16 @@ Your cards:   call B, call B, shrink 1, shrink 1, shrink 2
 Your numbers: 5 6 7 8   (the computer holds all but one of 1 2 3 4 9)
 Your stars:   0
 Insert which card, and where? For example: call B at C3
+> shrink 2 at B1
   A(n):             B(n):             C(n):
   A1  shrink 1      B1  shrink 2      C1  shrink 1
   A2  call B        B2  shrink 1      C2  score
   A3  .             B3  call C        C3  .
                     B4  .
 Run which routine, with which number? For example: A 5 (or back)
+> A 6
 How deep will A(6) go? Type 1 to 6, over, long or pass.
+> 3
 The computer predicts that A(6) will reach depth 3 and return.
   step  stack
      1  #.....  A1 shrink 1: n = 5
@@ -40,6 +44,7 @@ Right! Your stars: 1.
                     B4  call C
                     B5  .
 How deep will B(3) go? Type 1 to 6, over, long or pass.
+> 6
 The computer predicts that B(3) will reach depth 6 and return.
   step  stack
      1  ##....  B1 call A: enters A(3)
@@ -80,6 +85,7 @@ Your cards:   call B, call B, shrink 1, shrink 1
 Your numbers: 5 7 8   (the computer holds all but one of 1 2 4 9)
 Your stars:   2
 Insert which card, and where? For example: call B at C3
+> shrink 1 at A3
   A(n):             B(n):             C(n):
   A1  shrink 1      B1  call A        C1  shrink 1
   A2  call B        B2  shrink 2      C2  score
@@ -87,7 +93,9 @@ Insert which card, and where? For example: call B at C3
   A4  .             B4  call C
                     B5  .
 Run which routine, with which number? For example: A 5 (or back)
+> C 5
 How deep will C(5) go? Type 1 to 6, over, long or pass.
+> 5
 The computer predicts that C(5) will reach depth 1 and return.
   step  stack
      1  #.....  C1 shrink 1: n = 4
@@ -103,6 +111,7 @@ You guessed 5, but the answer was 1.
   A4  shrink 1      B4  call C
   A5  .             B5  .
 How deep will B(2) go? Type 1 to 6, over, long or pass.
+> 5
 The computer predicts that B(2) will reach depth 5 and return.
   step  stack
      1  ##....  B1 call A: enters A(2)
@@ -145,6 +154,7 @@ Your cards:   call B, call B, shrink 1
 Your numbers: 7 8   (the computer holds all but one of 1 4 9)
 Your stars:   3
 Insert which card, and where? For example: call B at C3
+> shrink 1 at A4
   A(n):             B(n):             C(n):
   A1  call C        B1  call A        C1  shrink 1
   A2  shrink 1      B2  shrink 2      C2  score
@@ -153,7 +163,9 @@ Insert which card, and where? For example: call B at C3
   A5  shrink 1      B5  .
   A6  .
 Run which routine, with which number? For example: A 7 (or back)
+> C 8
 How deep will C(8) go? Type 1 to 6, over, long or pass.
+> 1
 The computer predicts that C(8) will reach depth 1 and return.
   step  stack
      1  #.....  C1 shrink 1: n = 7
@@ -170,6 +182,7 @@ Right! Your stars: 4.
   A5  shrink 1      B5  .
   A6  .
 How deep will C(9) go? Type 1 to 6, over, long or pass.
+> 1
 The computer predicts that C(9) will reach depth 1 and return.
   step  stack
      1  #.....  C1 score: +1
@@ -192,6 +205,7 @@ Your cards:   call B, call B
 Your numbers: 7   (the computer holds all but one of 1 4)
 Your stars:   5
 Insert which card, and where? For example: call B at C3
+> call B at B5
   A(n):             B(n):             C(n):
   A1  call C        B1  call A        C1  score
   A2  shrink 1      B2  shrink 2      C2  shrink 1
@@ -200,7 +214,9 @@ Insert which card, and where? For example: call B at C3
   A5  shrink 1      B5  call B
   A6  .             B6  .
 Run which routine, with which number? For example: A 7 (or back)
+> C 7
 How deep will C(7) go? Type 1 to 6, over, long or pass.
+> 1
 The computer predicts that C(7) will reach depth 1 and return.
   step  stack
      1  #.....  C1 score: +1
@@ -219,6 +235,7 @@ Right! Your stars: 6.
   A6  shrink 1      B6  .
   A7  .
 How deep will A(1) go? Type 1 to 6, over, long or pass.
+> 2
 The computer predicts that A(1) will reach depth 2 and return.
   step  stack
      1  #.....  A1 score: +1

@@ -1,3 +1,4 @@
+$ tmp/main --seed 15 --learn
 To get these deals again, use --seed 15.
 
 ===== Round 1 (rounds won: you 0, computer 0) =====
@@ -13,13 +14,16 @@ Your cards:   call B, call C, score, score, shrink 2
 Your numbers: 2 6 8 9   (the computer holds all but one of 1 3 4 5 7)
 Your stars:   0
 Insert which card, and where? For example: call B at C3
+> shrink 2 at B2
   A(n):             B(n):             C(n):
   A1  shrink 1      B1  shrink 1      C1  shrink 1
   A2  call B        B2  shrink 2      C2  score
   A3  .             B3  call C        C3  .
                     B4  .
 Run which routine, with which number? For example: A 2 (or back)
+> A 8
 How deep will A(8) go? Type 1 to 6, over, long or pass.
+> 5
 The computer predicts that A(8) will reach depth 3 and return.
   step  stack
      1  #.....  A1 shrink 1: n = 7
@@ -39,6 +43,7 @@ You guessed 5, but the answer was 3.
   A3  .             B3  call C        C3  score
                     B4  .             C4  .
 How deep will C(5) go? Type 1 to 6, over, long or pass.
+> 5
 The computer predicts that C(5) will reach depth 5 and return.
   step  stack
      1  ##....  C1 call A: enters A(5)
@@ -69,13 +74,16 @@ Your cards:   call B, call C, score, score
 Your numbers: 2 6 9   (the computer holds all but one of 1 3 4 7)
 Your stars:   1
 Insert which card, and where? For example: call B at C3
+> call B at A2
   A(n):             B(n):             C(n):
   A1  shrink 1      B1  shrink 1      C1  call A
   A2  call B        B2  shrink 2      C2  shrink 1
   A3  call B        B3  call C        C3  score
   A4  .             B4  .             C4  .
 Run which routine, with which number? For example: A 2 (or back)
+> A 2
 How deep will A(2) go? Type 1 to 6, over, long or pass.
+> over
 The computer predicts that A(2) will reach depth 6 and overflow.
   step  stack
      1  #.....  A1 shrink 1: n = 1

@@ -1,3 +1,4 @@
+$ tmp/main --seed 147 --learn
 To get these deals again, use --seed 147.
 
 ===== Round 1 (rounds won: you 0, computer 0) =====
@@ -13,13 +14,16 @@ Your cards:   call A, call B, call C, call C, score
 Your numbers: 3 7 8 9   (the computer holds all but one of 1 2 4 5 6)
 Your stars:   0
 Insert which card, and where? For example: call A at C3
+> score at B1
   A(n):             B(n):             C(n):
   A1  shrink 1      B1  score         C1  shrink 1
   A2  call B        B2  shrink 1      C2  score
   A3  .             B3  call C        C3  .
                     B4  .
 Run which routine, with which number? For example: A 3 (or back)
+> A 3
 How deep will A(3) go? Type 1 to 6, over, long or pass.
+> 3
 The computer predicts that A(3) will reach depth 3 and return.
   step  stack
      1  #.....  A1 shrink 1: n = 2
@@ -39,6 +43,7 @@ Right! Your stars: 1.
   A3  .             B3  call C        C3  score
                     B4  .             C4  .
 How deep will B(5) go? Type 1 to 6, over, long or pass.
+> 5
 The computer predicts that B(5) will reach depth 5 and return.
   step  stack
      1  #.....  B1 score: +1
@@ -70,13 +75,16 @@ Your cards:   call A, call B, call C, call C
 Your numbers: 7 8 9   (the computer holds all but one of 1 2 4 6)
 Your stars:   2
 Insert which card, and where? For example: call A at C3
+> call C at A2
   A(n):             B(n):             C(n):
   A1  shrink 1      B1  score         C1  shrink 1
   A2  call C        B2  shrink 1      C2  call A
   A3  call B        B3  call C        C3  score
   A4  .             B4  .             C4  .
 Run which routine, with which number? For example: A 7 (or back)
+> A 9
 How deep will A(9) go? Type 1 to 6, over, long or pass.
+> OVER
 The computer predicts that A(9) will reach depth 6 and overflow.
   step  stack
      1  #.....  A1 shrink 1: n = 8
@@ -112,9 +120,11 @@ The computer still held 1 2 4.
 You forfeit, so the computer wins the round.
 
 Press Enter for the next round.
+> erase A1
 The round is over.
 
 Press Enter for the next round.
+>
 
 ===== Round 2 (rounds won: you 0, computer 1) =====
 
@@ -125,6 +135,7 @@ Press Enter for the next round.
   A3  .             B3  .             C3  score
                                       C4  .
 How deep will B(6) go? Type 1 to 6, over, long or pass.
+> 6
 The computer predicts that B(6) will reach depth 6 and return.
   step  stack
      1  #.....  B1 shrink 1: n = 5

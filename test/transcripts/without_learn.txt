@@ -1,3 +1,4 @@
+$ tmp/main --seed 1
 To get these deals again, use --seed 1.
 
 ===== Round 1 (rounds won: you 0, computer 0) =====
@@ -12,14 +13,17 @@ Points: you 0, computer 0
 Your cards:   call A, call B, call C, score, shrink 1
 Your numbers: 3 5 6 9   (the computer holds all but one of 1 2 4 7 8)
 Insert which card, and where? For example: call A at C3
+> erase A1
 That isn't a command. Type rules to see them.
 Insert which card, and where? For example: call A at C3
+> score at A1
   A(n):             B(n):             C(n):
   A1  score         B1  shrink 1      C1  shrink 1
   A2  shrink 1      B2  call C        C2  score
   A3  call B        B3  .             C3  .
   A4  .
 Run which routine, with which number? For example: A 3 (or back)
+> A 3
 The computer predicts that A(3) will reach depth 3 and return.
   step  stack
      1  #.....  A1 score: +1
@@ -63,4 +67,5 @@ Points: you 5, computer 10
 Your cards:   call A, call B, call C, shrink 1
 Your numbers: 5 6 9   (the computer holds all but one of 1 2 7 8)
 Insert which card, and where? For example: call A at C3
+> quit
 You leave the duel unfinished.
