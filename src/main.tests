@@ -75,7 +75,10 @@ test "each prompt is shown before its answer is read" with scenarios {
 }
 
 test "a wrong option is refused" with scenarios {
-  with_game(() => { expect run_command("--seed x").exit_code == 2 })
+  with_game(() => {
+    result = run_command("--seed x")
+    expect result.exit_code == 2 and result.stdout == "" and result.stderr.contains("--seed")
+  })
 }
 
 // Plays a duel in which the human thinks as the computer does. Returns what the human would type,
