@@ -77,8 +77,9 @@ test "it beats a player who makes safe moves at random" {
       var state = Round.deal(first, edit rng)
       while state.winner() is none {
         view = state.view(state.to_move())
-        guess = if state.to_move() == :human { rng.choice(safe_moves(view)) } else { none }
-        _ = state.play(guess else choose(view).move)
+        is_human = state.to_move() == :human
+        random_move = if is_human { rng.choice(safe_moves(view)) } else { none }
+        _ = state.play(random_move else choose(view).move)
       }
 
       if state.winner() == :computer { wins += 1 }
