@@ -7,6 +7,7 @@ import ./outcome {
   Guess, Number, Outcome, bears_out, highest_number, points_for, stack_limit, step_limit,
 }
 import ./program { Card, Place, Program, Routine }
+import ./refusals { Refusal }
 
 pub const cards_each = 5
 pub const turns_each = 4  // A player is dealt one number for each turn.
@@ -45,14 +46,6 @@ fn after_erasure(program: Program, erasure: Place?) -> Program {
 
 // `guess` is what the human said of the run, whoever's it was.
 pub data Turn { player: Player, move: Move, outcome: Outcome, guess: Guess? }
-
-pub type Refusal =
-  | round_is_over
-  | no_such_card(Card)
-  | no_such_place(Place)
-  | no_such_number(Int)
-  | no_card_at(Place)
-  | too_few_stars
 
 // All that one player may know. The other player's numbers are among `unseen`.
 pub data View {

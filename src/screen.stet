@@ -5,8 +5,9 @@ import ./fold { Folding }
 import ./machine { Frame, Run, Step }
 import ./outcome { Guess, Number, Outcome, bears_out, highest_number, stack_limit, step_limit }
 import ./program { Place, Program, Routine }
+import ./refusals { Refusal }
 import ./round {
-  Move, Player, Refusal, Round, View, all_numbers, points_per_star, stars_per_erasure, turns_each,
+  Move, Player, Round, View, all_numbers, points_per_star, stars_per_erasure, turns_each,
 }
 
 const column_width = 18
@@ -195,6 +196,13 @@ pub fn refusal(reason: Refusal) -> Text {
     :no_such_number(number) => "You don't hold the number {number}."
     :no_card_at(place) => "There's no card at {place}."
     :too_few_stars => "Erasing takes {stars_per_erasure} stars."
+    :not_a_command => "That isn't a command. Type rules to see them."
+    :not_a_guess => "Guess first."
+    :nothing_inserted => "Insert a card first."
+    :second_insertion => "It's one card a turn. Type back to change yours."
+    :second_erasure => "It's one erasure a turn."
+    :erasure_after_insertion => "Erase before you insert."
+    :depths_need_practice => "The computer only shares its depths with --practice."
   }
 }
 

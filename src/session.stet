@@ -10,6 +10,7 @@ import ./machine
 import ./meaning { course_of, whole_run }
 import ./outcome { Guess, Outcome, bears_out }
 import ./program { Card, Place, Program }
+import ./refusals { Refusal }
 import ./round { Move, Player, Round, View, can_erase, is_legal, turns_each }
 import ./screen
 
@@ -70,8 +71,7 @@ pub fn Session.play_duel(edit self) {
 fn Session.pause(edit self) {
   while @read_command("\nPress Enter for the next round.") is some(typed) {
     match typed {
-      :erase(_) | :insert(_, _) | :run(_, _) | :back | :board | :depths =>
-        Console.print(screen.refusal(:round_is_over))
+      :erase(_) | :insert(_, _) | :run(_, _) | :back | :board | :depths => refuse(:round_is_over)
       :rules => Console.print(screen.rules(@is_learning))
       :quit => fail Left {}
     }
@@ -243,7 +243,7 @@ fn Session.ask_guess(edit self, program: Program, move: Move) -> Guess? {
       some(:board) => Console.print(screen.listing(program))
       some(:rules) => Console.print(screen.rules(@is_learning))
       some(:quit) => fail Left {}
-      none => Console.print("Guess first.")
+      none => refuse(:not_a_guess)
     }
   }
 }
@@ -316,10 +316,10 @@ fn Session.ask_change(edit self, view: View, erasure: Place?) -> Change {
 
   loop {
     match @ask(screen.insertion_prompt(view)) {
-      :erase(_) if erasure is not none => Console.print("It's one erasure a turn.")
+      :erase(_) if erasure is not none => refuse(:second_erasure)
       :erase(place) => {
         view.check_erasure(place) catch reason {
-          Console.print(screen.refusal(reason))
+          refuse(reason)
           continue
         }
 
@@ -327,14 +327,14 @@ fn Session.ask_change(edit self, view: View, erasure: Place?) -> Change {
       }
       :insert(card, place) => {
         view.check_insertion(card, place) catch reason {
-          Console.print(screen.refusal(reason))
+          refuse(reason)
           continue
         }
 
         return :insert(card, place)
       }
       :back if erasure is not none => return :back
-      :run(_, _) | :back => Console.print("Insert a card first.")
+      :run(_, _) | :back => refuse(:nothing_inserted)
       :board => Console.print(screen.board(view, @is_learning))
       :depths => @show_depths(view.program)
       :rules => Console.print(screen.rules(@is_learning))
@@ -368,14 +368,14 @@ fn Session.ask_run(edit self, view: View, erasure: Place?, card: Card, place: Pl
     match @ask(screen.run_prompt(view)) {
       :run(routine, typed) => {
         number = view.check_number(typed) catch reason {
-          Console.print(screen.refusal(reason))
+          refuse(reason)
           continue
         }
 
         return Move { erasure, card, place, routine, number }
       }
-      :erase(_) => Console.print("Erase before you insert.")
-      :insert(_, _) => Console.print("It's one card a turn. Type back to change yours.")
+      :erase(_) => refuse(:erasure_after_insertion)
+      :insert(_, _) => refuse(:second_insertion)
       :back => return none
       :board => Console.print(screen.listing(program))
       :depths => @show_depths(program)
@@ -386,9 +386,7 @@ fn Session.ask_run(edit self, view: View, erasure: Place?, card: Card, place: Pl
 }
 
 fn Session.show_depths(edit self, program: Program) {
-  if not @is_practice {
-    return Console.print("The computer only shares its depths with --practice.")
-  }
+  if not @is_practice { return refuse(:depths_need_practice) }
 
   @has_seen_depths = true
   Console.print(screen.depths(Chart.of(program)))
@@ -397,7 +395,7 @@ fn Session.show_depths(edit self, program: Program) {
 fn Session.ask(edit self, prompt: Str) -> Command {
   loop {
     if @read_command(prompt) is some(typed) { return typed }
-    Console.print("That isn't a command. Type rules to see them.")
+    refuse(:not_a_command)
   }
 }
 
@@ -410,6 +408,8 @@ fn Session.read_line(edit self, prompt: Str) -> Text {
   line = @input.read_line() else fail Left {}
   line.utf8_lossy()
 }
+
+fn refuse(reason: Refusal) { Console.print(screen.refusal(reason)) }
 
 spec fn rounds_won(player: Player) -> Int {
   Session.play_round.calls.count(call => call.result == player)
