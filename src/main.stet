@@ -37,12 +37,12 @@ fn main() -> u8 {
 
   options = cli.read<Options>("topple") catch e { return cli.report(e) }
   seed = options.seed else u64(Random.below(1_000_000))
-  Console.print("{screen.rules(options.learn)}\n\nTo get these deals again, use --seed {seed}.")
+  Console.print("{screen.rules(options.learn)}\n\n{screen.seed_note(seed)}")
 
   var game = Session.new(seed, options.practice, options.learn, Folding.new(options.short))
   game.play_duel() catch e {
     match e {
-      Left(_) => Console.print("You leave the duel unfinished.")
+      Left(_) => Console.print(screen.farewell)
       io.Error(reason) => return io.report(2, "topple: {reason}")
     }
   }

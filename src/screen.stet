@@ -1,4 +1,4 @@
-// Turns the game's state into text. Each function returns whole lines, without a final newline.
+// All that the game says. Lines are returned without a final newline.
 import ./chart { Chart }
 import ./duel { Duel, wins_needed }
 import ./fold { Folding }
@@ -49,7 +49,7 @@ pub fn run_report(program: Program, run: Run, folding: Folding) -> Text {
   outcome = run.outcome
   lines.push(match outcome.ending {
     :returned =>
-      "Returned: depth {outcome.depth} + {outcome.scored} scored = {points(outcome.points())}."
+      "Returned: depth {outcome.depth} + {outcome.scored} scored = {points_text(outcome.points())}."
     :out_of_steps =>
       "TOO LONG! The run reached depth {outcome.depth}, and isn't done after {step_limit} steps."
     :overflowed => "STACK OVERFLOW! This is the chain of calls:\n{chain(program, run.stack)}"
@@ -58,7 +58,7 @@ pub fn run_report(program: Program, run: Run, folding: Folding) -> Text {
   lines.join("\n")
 }
 
-fn points(count: Int) -> Text { count.with_noun("point", "points") }
+fn points_text(count: Int) -> Text { count.with_noun("point", "points") }
 
 // A card is indented by the frame that it's in, so a call lines up with its caller's other cards.
 fn step_line(number: Int, step: Step) -> Text {
@@ -130,6 +130,12 @@ const learning_rules = """
     erase B2       spends {stars_per_erasure} stars to take that card out, before you insert one
   """
 
+pub fn seed_note(seed: u64) -> Text { "To get these deals again, use --seed {seed}." }
+
+pub const human_turn_heading = "--- Your turn ---"
+
+pub fn computer_turn_heading(move: Move) -> Text { "--- The computer plays {move_text(move)} ---" }
+
 // What the human needs for a turn.
 pub fn board(view: View, is_learning: Bool) -> Text {
   stars = if is_learning { "\nYour stars:   {view.stars}" } else { "" }
@@ -138,7 +144,7 @@ pub fn board(view: View, is_learning: Bool) -> Text {
 
     Points: you {view.points}, computer {view.other_points}
     Your cards:   {view.hand.cards.map(card => "{card}").join(", ")}
-    Your numbers: {numbers(view.hand.numbers)}   (the computer holds all but one of {numbers(view.unseen)}){stars}
+    Your numbers: {numbers_text(view.hand.numbers)}   (the computer holds all but one of {numbers_text(view.unseen)}){stars}
     """
 }
 
@@ -155,11 +161,11 @@ pub proof fn computers_hand_is_not_shown(
   claim round_result(one, winner, is_learning) == round_result(another, winner, is_learning)
 }
 
-fn round_points(state: Round) -> Text {
+fn totals_text(state: Round) -> Text {
   "you {state.total(:human)}, computer {state.total(:computer)}"
 }
 
-fn numbers(held: [Number]) -> Text { held.map(number => "{number}").join(" ") }
+fn numbers_text(held: [Number]) -> Text { held.map(number => "{number}").join(" ") }
 
 pub fn insertion_prompt(view: View) -> Text {
   "Insert which card, and where? For example: {view.hand.cards[0]} at {example_place(view.program)}"
@@ -180,6 +186,8 @@ pub fn run_prompt(view: View) -> Text {
 pub fn guess_prompt(move: Move) -> Text {
   "How deep will {move.routine}({move.number}) go? Type 1 to {stack_limit}, over, long or pass."
 }
+
+pub const pause_prompt = "Press Enter for the next round."
 
 pub fn verdict(guess: Guess, outcome: Outcome, stars: Int) -> Text {
   claim result.starts_with("Right!") == bears_out(outcome, guess)
@@ -223,7 +231,7 @@ pub fn prediction(move: Move, predicted: Outcome) -> Text {
 
 pub fn round_result(state: Round, winner: Player, is_learning: Bool) -> Text {
   if not is_learning or state.toppler() is not none { return who_won(state, winner) }
-  "Your stars add {points(state.star_points())}.\n{who_won(state, winner)}"
+  "Your stars add {points_text(state.star_points())}.\n{who_won(state, winner)}"
 }
 
 fn who_won(state: Round, winner: Player) -> Text {
@@ -231,8 +239,8 @@ fn who_won(state: Round, winner: Player) -> Text {
     (some(_), :human) => "The computer forfeits, so you win the round!"
     (some(_), :computer) => "You forfeit, so the computer wins the round."
     (none, :human) =>
-      "Nobody toppled. You win the round on points: {round_points(state)}{tie_note(state)}."
-    (none, :computer) => "Nobody toppled. The computer wins the round on points: {round_points(state)}{tie_note(state)}."
+      "Nobody toppled. You win the round on points: {totals_text(state)}{tie_note(state)}."
+    (none, :computer) => "Nobody toppled. The computer wins the round on points: {totals_text(state)}{tie_note(state)}."
   }
 }
 
@@ -245,21 +253,23 @@ fn tie_note(state: Round) -> Str {
 }
 
 pub fn round_heading(series: Duel) -> Text {
-  "===== Round {series.winners.size + 1} (rounds won: {rounds_won(series)}) ====="
+  "===== Round {series.winners.size + 1} (rounds won: {wins_text(series)}) ====="
 }
 
 pub fn duel_result(series: Duel, champion: Player) -> Text {
   match champion {
-    :human => "You win the duel! Rounds won: {rounds_won(series)}."
-    :computer => "The computer wins the duel. Rounds won: {rounds_won(series)}."
+    :human => "You win the duel! Rounds won: {wins_text(series)}."
+    :computer => "The computer wins the duel. Rounds won: {wins_text(series)}."
   }
 }
+
+pub const farewell = "You leave the duel unfinished."
 
 pub fn right_guesses(marks: [Bool]) -> Text {
   "Right guesses: {marks.count(is_right => is_right)} of {marks.size}."
 }
 
-fn rounds_won(series: Duel) -> Text {
+fn wins_text(series: Duel) -> Text {
   "you {series.wins(:human)}, computer {series.wins(:computer)}"
 }
 
@@ -282,7 +292,7 @@ fn chart_row(label: Str, cell: fn(Number) -> Text) -> Text {
 // Lays a toppled round open, so that the player can see the trap.
 pub fn post_mortem(state: Round) -> Text {
   held = state.hand(:computer).numbers
-  left = if held.is_empty() { "had no numbers left" } else { "still held {numbers(held)}" }
+  left = if held.is_empty() { "had no numbers left" } else { "still held {numbers_text(held)}" }
   "{depths(Chart.of(state.program))}\nThe computer {left}."
 }
 

@@ -69,7 +69,7 @@ pub fn Session.play_duel(edit self) {
 
 // Without a pause, the next deal would scroll this round's ending away.
 fn Session.pause(edit self) {
-  while @read_command("\nPress Enter for the next round.") is some(typed) {
+  while @read_command("\n{screen.pause_prompt}") is some(typed) {
     match typed {
       :erase(_) | :insert(_, _) | :run(_, _) | :back | :board | :depths => refuse(:round_is_over)
       :rules => Console.print(screen.rules(@is_learning))
@@ -144,7 +144,7 @@ fn announce(program: Program, move: Move, is_listed: Bool) {
     == "\n--- The computer plays {screen.move_text(move)} ---\n".bytes
       + if is_listed { "{screen.listing(program)}\n".bytes } else { [] }
 
-  Console.print("\n--- The computer plays {screen.move_text(move)} ---")
+  Console.print("\n{screen.computer_turn_heading(move)}")
   if is_listed { Console.print(screen.listing(program)) }
 }
 
@@ -277,7 +277,7 @@ fn Session.ask_move(edit self, view: View) -> Move {
   claim before Session.ask_change { not (last Session.ask_run returned some(_)) }
   claim if succeeds { last Session.ask_run returned some(move) and result == move }
 
-  Console.print("\n--- Your turn ---")
+  Console.print("\n{screen.human_turn_heading}")
   var erasure: Place? = none
   loop {
     current = view.after(erasure)
