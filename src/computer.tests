@@ -65,7 +65,7 @@ test "its moves are legal, go as predicted and are safe if any is" (seed: u64, f
   while state.winner() is none {
     view = state.view(state.to_move())
     plan = choose(view)
-    expect state.play(plan.move).outcome == plan.predicted
+    expect state.play(plan.move).run.outcome == plan.predicted
     expect plan.predicted.topples() == safe_moves(view).is_empty()
   }
 }

@@ -48,6 +48,15 @@ pub fn Outcome.answer(self) -> Guess {
   }
 }
 
+pub type Verdict = right | wrong(guess: Guess, answer: Guess)
+
+pub fn Outcome.judge(self, guess: Guess) -> Verdict {
+  claim (result == :right) == bears_out(self, guess)
+  claim if result is :wrong(guessed, answer) { guessed == guess and bears_out(self, answer) }
+
+  if guess == @answer() { :right } else { :wrong(guess, @answer()) }
+}
+
 pub spec fn bears_out(outcome: Outcome, guess: Guess) -> Bool {
   match guess {
     :depth(depth) => outcome.ending == :returned and outcome.depth == depth

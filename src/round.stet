@@ -4,7 +4,7 @@ part proofs/round
 import random { Rng }
 import ./machine { Run }
 import ./outcome {
-  Guess, Number, Outcome, bears_out, highest_number, points_for, stack_limit, step_limit,
+  Guess, Number, Outcome, Verdict, bears_out, highest_number, points_for, stack_limit, step_limit,
 }
 import ./program { Card, Place, Program, Routine }
 import ./refusals { Refusal }
@@ -46,6 +46,9 @@ fn after_erasure(program: Program, erasure: Place?) -> Program {
 
 // `guess` is what the human said of the run, whoever's it was.
 pub data Turn { player: Player, move: Move, outcome: Outcome, guess: Guess? }
+
+// A move's run, and the verdict on the human's guess about it, if there was one.
+pub data Played { run: Run, verdict: Verdict? }
 
 // All that one player may know. The other player's numbers are among `unseen`.
 pub data View {
@@ -256,15 +259,16 @@ pub spec fn is_legal(view: View, move: Move) -> Bool {
 }
 
 // Makes a move for whoever's turn it is. Both players' moves come through here.
-pub fn Round.play(edit self, move: Move, guess: Guess? = none) -> Run {
+pub fn Round.play(edit self, move: Move, guess: Guess? = none) -> Played {
   spec mover = (old self).to_move()
   claim succeeds == ((old self).winner() is none and is_legal((old self).view(mover), move))
   claim if fails { self == old self }
   claim @first == old @first
   claim if succeeds {
     @program == move.applied_to(old @program)
-      and result == machine.run(@program, move.routine, move.number)
-      and @turns == old @turns + [Turn { player: mover, move, outcome: result.outcome, guess }]
+      and result.run == machine.run(@program, move.routine, move.number)
+      and @turns == old @turns + [Turn { player: mover, move, outcome: result.run.outcome, guess }]
+      and result.verdict == guess.map(made => result.run.outcome.judge(made))
   }
 
   // The mover pays that card and that number, and nothing else leaves either hand.
@@ -288,8 +292,9 @@ pub fn Round.play(edit self, move: Move, guess: Guess? = none) -> Run {
   @program = move.applied_to(@program)
   run = machine.run(@program, move.routine, move.number)
   @turns.push(Turn { player, move, outcome: run.outcome, guess })
-  if guess == run.outcome.answer() { @stars += 1 }
-  run
+  verdict = guess.map(made => run.outcome.judge(made))
+  if verdict is some(:right) { @stars += 1 }
+  Played { run, verdict }
 }
 
 fn spend<T: Equal>(edit held: List<T>, item: T) {

@@ -84,7 +84,8 @@ test "only the guess that the run bears out earns a star" {
 
   guess = each(Guess.depth(3), Guess.depth(4), Guess.depth(6), Guess.over, Guess.long)
   var round = round_of(program, [1, 4, 6, 8], [2, 3, 5, 7])
-  _ = round.play(run_a(number), guess)
+  expect round.play(run_a(number), guess).verdict
+    == if guess == answer { Verdict.right } else { :wrong(guess, answer) }
   expect round.stars == if guess == answer { 1 } else { 0 }
 }
 
@@ -124,7 +125,7 @@ const call_in_a = Place { routine: :a, line: 1 }
 test "an erasure costs 2 stars, and comes before the insertion and the run" {
   var round = round_with_stars(2)
   move = Move { ..run_a(1), erasure: call_in_a, place: call_in_a }
-  expect round.play(move, :depth(1)).outcome.points() == 2
+  expect round.play(move, :depth(1)).run.outcome.points() == 2
   expect round.program.cards(:a) == [:shrink(2), :score] and round.stars == 1
 }
 

@@ -3,7 +3,7 @@ import ./chart { Chart }
 import ./duel { Duel, wins_needed }
 import ./fold { Folding }
 import ./machine { Frame, Run, Step }
-import ./outcome { Guess, Number, Outcome, bears_out, highest_number, stack_limit, step_limit }
+import ./outcome { Number, Outcome, Verdict, highest_number, stack_limit, step_limit }
 import ./program { Place, Program, Routine }
 import ./refusals { Refusal }
 import ./round {
@@ -189,11 +189,13 @@ pub fn guess_prompt(move: Move) -> Text {
 
 pub const pause_prompt = "Press Enter for the next round."
 
-pub fn verdict(guess: Guess, outcome: Outcome, stars: Int) -> Text {
-  claim result.starts_with("Right!") == bears_out(outcome, guess)
+pub fn verdict(given: Verdict, stars: Int) -> Text {
+  claim result.starts_with("Right!") == (given == :right)
 
-  if guess == outcome.answer() { return "Right! Your stars: {stars}." }
-  "You guessed {guess}, but the answer was {outcome.answer()}."
+  match given {
+    :right => "Right! Your stars: {stars}."
+    :wrong(guess, answer) => "You guessed {guess}, but the answer was {answer}."
+  }
 }
 
 pub fn refusal(reason: Refusal) -> Text {

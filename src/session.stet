@@ -207,15 +207,16 @@ fn Session.play_and_show(
 
   // The guess is the one that the round judges, and a pass isn't counted.
   claim before Round.play(_, _, judged) { judged == guess }
-  claim last Round.play returned run
-    and @marks == old @marks + if guess is some(made) { [bears_out(run.outcome, made)] } else { [] }
+  claim last Round.play returned played
+    and @marks
+      == old @marks + if guess is some(made) { [bears_out(played.run.outcome, made)] } else { [] }
 
   Console.print(screen.prediction(move, predicted))
-  run = state.play(move, guess) catch _ { panic("each move is checked before it's played") }
-  Console.print(screen.run_report(state.program, run, @folding))
-  if guess is some(made) {
-    @marks.push(made == run.outcome.answer())
-    Console.print(screen.verdict(made, run.outcome, state.stars))
+  played = state.play(move, guess) catch _ { panic("each move is checked before it's played") }
+  Console.print(screen.run_report(state.program, played.run, @folding))
+  if played.verdict is some(verdict) {
+    @marks.push(verdict == :right)
+    Console.print(screen.verdict(verdict, state.stars))
   }
 }
 
@@ -442,6 +443,11 @@ spec fn is_turn_of(state: Round, player: Player) -> Bool {
 // the machine's own run, and then the verdict on any guess.
 fn account_of(program: Program, move: Move, guess: Guess?, stars: Int, folding: Folding) -> Text {
   run = machine.run(program, move.routine, move.number)
-  verdict = if guess is some(made) { "{screen.verdict(made, run.outcome, stars)}\n" } else { "" }
+  verdict = if guess is some(made) {
+    "{screen.verdict(run.outcome.judge(made), stars)}\n"
+  } else {
+    ""
+  }
+
   "{screen.prediction(move, run.outcome)}\n{screen.run_report(program, run, folding)}\n{verdict}"
 }
