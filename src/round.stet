@@ -280,16 +280,17 @@ pub fn Round.play(edit self, move: Move, guess: Guess? = none) -> Played {
 
   if @winner() is not none { fail Refusal.round_is_over }
   player = @to_move()
-  if move.erasure is some(place) { @view(player).check_erasure(place) }
-  view = @view(player).after(move.erasure)
-  view.check_insertion(move.card, move.place)
-  _ = view.check_number(move.number)
+  start = @view(player)
+  if move.erasure is some(place) { start.check_erasure(place) }
+  current = start.after(move.erasure)
+  current.check_insertion(move.card, move.place)
+  _ = current.check_number(move.number)
 
   edit hand = @hands[Int(player)]
   spend(edit hand.cards, move.card)
   spend(edit hand.numbers, move.number)
-  if move.erasure is not none { @stars -= stars_per_erasure }
-  @program = move.applied_to(@program)
+  if player == :human { @stars = current.stars }
+  @program = current.program.with_card(move.card, move.place)
   run = machine.run(@program, move.routine, move.number)
   @turns.push(Turn { player, move, outcome: run.outcome, guess })
   verdict = guess.map(made => run.outcome.judge(made))
