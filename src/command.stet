@@ -2,24 +2,29 @@
 import ./outcome { Guess, stack_limit }
 import ./program { Amount, Card, Place, Routine }
 
-pub type Command =
-  | erase(Place)
-  | insert(Card, Place)
-  | run(Routine, Int)
-  | back
-  | board
-  | depths
-  | rules
-  | quit
+// What a player may type at a prompt. Whether it suits that prompt is for the prompt to say.
+pub type Reply = command(Command) | guess(Guess) | pass | rules | quit
 
-// What a player may type when asked how deep a run will go.
-pub type Reply = guess(Guess) | pass | board | rules | quit
+// What a player may do in a turn. Whether it's a legal move is for the round to say.
+pub type Command = erase(Place) | insert(Card, Place) | run(Routine, Int) | back | board | depths
 
-// Returns none for a line that isn't a command. Whether it's a legal move is for the round to say.
-pub fn parse(line: Str, is_learning: Bool = false) -> Command? {
+// Returns none for a line that means nothing. A line may be huge, so it's only split once.
+pub fn parse(line: Str, is_learning: Bool = false) -> Reply? {
   spaced = separate(line)
   words = words_of(spaced)
   match words[..] {
+    ["rules"] | ["help"] | ["?"] => :rules
+    ["quit"] => :quit
+    ["pass"] => :pass
+    ["over"] => :guess(:over)
+    ["long"] => :guess(:long)
+    [word] if digits(word) is some(depth) and 1 <= depth <= stack_limit => :guess(:depth(depth))
+    else => :command(try command_of(words, is_learning))
+  }
+}
+
+fn command_of(words: [Str], is_learning: Bool) -> Command? {
+  match words {
     ["erase", routine, number] if is_learning => :erase(try place_of(routine, number))
     ["score", routine, number] => insertion(:score, routine, number)
     ["shrink", amount, routine, number] =>
@@ -31,29 +36,6 @@ pub fn parse(line: Str, is_learning: Bool = false) -> Command? {
     ["back"] => :back
     ["board"] => :board
     ["depths"] => :depths
-    ["rules"] | ["help"] | ["?"] => :rules
-    ["quit"] => :quit
-    else => none
-  }
-}
-
-pub fn parse_reply(line: Str) -> Reply? {
-  if parse(line) is some(typed) {
-    return match typed {
-      :board => :board
-      :rules => :rules
-      :quit => :quit
-      :erase(_) | :insert(_, _) | :run(_, _) | :back | :depths => none
-    }
-  }
-
-  spaced = separate(line)
-  words = words_of(spaced)
-  match words[..] {
-    ["over"] => :guess(:over)
-    ["long"] => :guess(:long)
-    ["pass"] => :pass
-    [word] if digits(word) is some(depth) and 1 <= depth <= stack_limit => :guess(:depth(depth))
     else => none
   }
 }

@@ -2,13 +2,13 @@ import ./outcome { Number }
 
 test "a card and a place read back as they're shown" (card: Card, routine: Routine, line: u8) {
   place = Place { routine, line }
-  expect parse("{card} at {place}") == :insert(card, place)
-  expect parse("{card} {place}".lower_ascii()) == :insert(card, place)
+  expect parse("{card} at {place}") == :command(:insert(card, place))
+  expect parse("{card} {place}".lower_ascii()) == :command(:insert(card, place))
 }
 
 test "an erasure is a command only with --learn" (routine: Routine, line: u8) {
   place = Place { routine, line }
-  expect parse("Erase {place}", is_learning: true) == :erase(place)
+  expect parse("Erase {place}", is_learning: true) == :command(:erase(place))
   expect parse("erase {place}") is none
 }
 
@@ -17,7 +17,7 @@ test "an erasure needs one place" {
 }
 
 test "a run can be written in several ways" {
-  expect parse(each("B 7", "b7", "B(7)", "run b 7", "  Run B, 7\t")) == :run(:b, 7)
+  expect parse(each("B 7", "b7", "B(7)", "run b 7", "  Run B, 7\t")) == :command(:run(:b, 7))
 }
 
 test "capitals, brackets, commas and the word at never change a command" (
@@ -32,9 +32,9 @@ test "capitals, brackets, commas and the word at never change a command" (
   }
 }
 
-expect parse("shrink2 c1") == :insert(:shrink(2), Place { routine: :c, line: 0 })
-expect parse("B[7]") == :run(:b, 7)
-expect parse("QUIT") == :quit and parse("help") == :rules and parse("back") == :back
+expect parse("shrink2 c1") == :command(:insert(:shrink(2), Place { routine: :c, line: 0 }))
+expect parse("B[7]") == :command(:run(:b, 7))
+expect parse("QUIT") == :quit and parse("help") == :rules and parse("back") == :command(:back)
 
 test "other lines aren't commands" {
   expect parse(
@@ -60,20 +60,15 @@ test "other lines aren't commands" {
 
 test "a guess reads back as it's shown, whatever its capitals" {
   guess = each(Guess.depth(1), Guess.depth(6), Guess.over, Guess.long)
-  expect parse_reply("{guess}") == :guess(guess)
-  expect parse_reply(" ({guess}) ".upper_ascii()) == :guess(guess)
-  expect parse("{guess}") is none
+  expect parse("{guess}") == :guess(guess)
+  expect parse(" ({guess}) ".upper_ascii()) == :guess(guess)
 }
 
-expect parse_reply("Pass") == :pass and parse_reply("board") == :board
-expect parse_reply("help") == :rules and parse_reply("quit") == :quit
+expect parse("Pass") == :pass and parse("board") == :command(:board)
+expect parse("?") == :rules and parse("quit") == :quit
 
-test "other lines aren't replies" {
-  line = each("", "0", "7", "-3", "3 4", "3.5", "over 6", "back", "depths", "A 3", "score at A1")
-  expect parse_reply(line) is none
+test "other lines aren't guesses" {
+  expect parse(each("", "0", "7", "-3", "3 4", "3.5", "over 6")) is none
 }
 
-test "no line makes it panic" (line: Text) {
-  _ = parse(line, each(false, true))
-  _ = parse_reply(line)
-}
+test "no line makes it panic" (line: Text) { _ = parse(line, each(false, true)) }

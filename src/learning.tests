@@ -36,6 +36,22 @@ test "nothing of either player's run is shown until the question is answered" wi
   })
 }
 
+test "a command that isn't board doesn't answer the question" with scenarios {
+  line = each("back", "depths", "A 3", "score at A1", "erase A1")
+  with_game(() => {
+    output = play("score at A1\nA 3\n{line}\n", learning)
+    expect output.contains("Guess first.") and not output.contains("predicts")
+  })
+}
+
+test "at any other prompt, a guess is like any line that isn't a command" with scenarios {
+  guess = each("1", "6", "over", "long", "pass")
+  before = each("", "score at A1\n", "call A at A1\nA 3\npass\n")
+  with_game(() => {
+    expect play("{before}{guess}\n", learning) == play("{before}hello\n", learning)
+  })
+}
+
 test "a chart of depths takes away the question about that turn's run, and no other"
     with scenarios {
   turn = each(

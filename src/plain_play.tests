@@ -67,6 +67,7 @@ test "a topple reveals the depths, the computer's numbers and a way out" with sc
 test "a mistake is explained, and costs nothing" with scenarios {
   (input, message) = each(
     ("\nscore at A1\n", "That isn't a command."),
+    ("3\nscore at A1\n", "That isn't a command."),
     ("shrink 2 at A1\nscore at A1\n", "You don't hold shrink 2."),
     ("score at A4\nscore at A1\n", "There's no A4."),
     ("A 9\nscore at A1\n", "Insert a card first."),

@@ -2,7 +2,7 @@
 import io
 import random { Rng }
 import ./chart { Chart }
-import ./command { Command }
+import ./command { Command, Reply }
 import ./computer
 import ./duel { Duel, wins_needed }
 import ./fold { Folding }
@@ -69,13 +69,7 @@ pub fn Session.play_duel(edit self) {
 
 // Without a pause, the next deal would scroll this round's ending away.
 fn Session.pause(edit self) {
-  while @read_command("\n{screen.pause_prompt}") is some(typed) {
-    match typed {
-      :erase(_) | :insert(_, _) | :run(_, _) | :back | :board | :depths => refuse(:round_is_over)
-      :rules => Console.print(screen.rules(@is_learning))
-      :quit => fail Left {}
-    }
-  }
+  while @ask("\n{screen.pause_prompt}") is some(:command(_)) { refuse(:round_is_over) }
 }
 
 fn Session.play_round(edit self, first: Player) -> Player {
@@ -228,23 +222,19 @@ fn Session.ask_guess(edit self, program: Program, move: Move) -> Guess? {
   claim never uses computer.choose
 
   // The first guess or pass that's typed is the one that's taken.
-  claim before Session.read_line {
-    not (last command.parse_reply returned some(:guess(_) | :pass))
-  }
+  claim before Session.read_line { not (last command.parse returned some(:guess(_) | :pass)) }
 
   claim if succeeds {
-    last command.parse_reply returned some(reply)
+    last command.parse returned some(reply)
       and reply == if result is some(guess) { :guess(guess) } else { :pass }
   }
 
   loop {
-    match command.parse_reply(@read_line(screen.guess_prompt(move))) {
+    match @ask(screen.guess_prompt(move)) {
       some(:guess(guess)) => return guess
       some(:pass) => return none
-      some(:board) => Console.print(screen.listing(program))
-      some(:rules) => Console.print(screen.rules(@is_learning))
-      some(:quit) => fail Left {}
-      none => refuse(:not_a_guess)
+      some(:command(:board)) => Console.print(screen.listing(program))
+      else => refuse(:not_a_guess)
     }
   }
 }
@@ -303,20 +293,22 @@ fn Session.ask_change(edit self, view: View, erasure: Place?) -> Change {
   claim before screen.board(shown) { shown == view }
 
   // The first legal change that's typed is the one that's taken.
-  claim before Session.ask {
-    not (last Session.ask returned typed and is_legal_change(view, erasure, typed))
+  claim before Session.ask_command {
+    not (last Session.ask_command returned typed and is_legal_change(view, erasure, typed))
   }
 
   claim if succeeds {
-    last Session.ask returned typed and is_legal_change(view, erasure, typed) and match result {
-      :erase(place) => typed == :erase(place)
-      :back => typed == :back
-      :insert(card, place) => typed == :insert(card, place)
-    }
+    last Session.ask_command returned typed
+      and is_legal_change(view, erasure, typed)
+      and match result {
+        :erase(place) => typed == :erase(place)
+        :back => typed == :back
+        :insert(card, place) => typed == :insert(card, place)
+      }
   }
 
   loop {
-    match @ask(screen.insertion_prompt(view)) {
+    match @ask_command(screen.insertion_prompt(view)) {
       :erase(_) if erasure is not none => refuse(:second_erasure)
       :erase(place) => {
         view.check_erasure(place) catch reason {
@@ -338,8 +330,6 @@ fn Session.ask_change(edit self, view: View, erasure: Place?) -> Change {
       :run(_, _) | :back => refuse(:nothing_inserted)
       :board => Console.print(screen.board(view, @is_learning))
       :depths => @show_depths(view.program)
-      :rules => Console.print(screen.rules(@is_learning))
-      :quit => fail Left {}
     }
   }
 }
@@ -349,12 +339,13 @@ fn Session.ask_run(edit self, view: View, erasure: Place?, card: Card, place: Pl
   claim before screen.depths(chart) { chart.program == view.program.with_card(card, place) }
 
   // The first run that's typed with a number from the hand is the one that's taken.
-  claim before Session.ask {
-    not (last Session.ask returned :run(_, typed) and view.hand.numbers.any(held => held == typed))
+  claim before Session.ask_command {
+    not (last Session.ask_command returned :run(_, typed)
+      and view.hand.numbers.any(held => held == typed))
   }
 
   claim if succeeds {
-    last Session.ask returned typed and match result {
+    last Session.ask_command returned typed and match result {
       some(move) => typed == :run(move.routine, move.number)
         and move.erasure == erasure
         and move.card == card
@@ -366,7 +357,7 @@ fn Session.ask_run(edit self, view: View, erasure: Place?, card: Card, place: Pl
   program = view.program.with_card(card, place)
   Console.print(screen.listing(program))
   loop {
-    match @ask(screen.run_prompt(view)) {
+    match @ask_command(screen.run_prompt(view)) {
       :run(routine, typed) => {
         number = view.check_number(typed) catch reason {
           refuse(reason)
@@ -380,8 +371,6 @@ fn Session.ask_run(edit self, view: View, erasure: Place?, card: Card, place: Pl
       :back => return none
       :board => Console.print(screen.listing(program))
       :depths => @show_depths(program)
-      :rules => Console.print(screen.rules(@is_learning))
-      :quit => fail Left {}
     }
   }
 }
@@ -393,15 +382,22 @@ fn Session.show_depths(edit self, program: Program) {
   Console.print(screen.depths(Chart.of(program)))
 }
 
-fn Session.ask(edit self, prompt: Str) -> Command {
+fn Session.ask_command(edit self, prompt: Str) -> Command {
   loop {
-    if @read_command(prompt) is some(typed) { return typed }
+    if @ask(prompt) is some(:command(typed)) { return typed }
     refuse(:not_a_command)
   }
 }
 
-fn Session.read_command(edit self, prompt: Str) -> Command? {
-  command.parse(@read_line(prompt), @is_learning)
+// Every prompt comes through here. It deals with `rules` and `quit`, and never returns them.
+fn Session.ask(edit self, prompt: Str) -> Reply? {
+  loop {
+    match command.parse(@read_line(prompt), @is_learning) {
+      some(:rules) => Console.print(screen.rules(@is_learning))
+      some(:quit) => fail Left {}
+      reply => return reply
+    }
+  }
 }
 
 fn Session.read_line(edit self, prompt: Str) -> Text {
@@ -429,7 +425,7 @@ spec fn is_legal_change(view: View, erasure: Place?, typed: Command) -> Bool {
     :erase(place) => erasure is none and can_erase(view, place)
     :back => erasure is not none
     :insert(card, place) => view.hand.cards.has(card) and view.program.has_place(place)
-    :run(_, _) | :board | :depths | :rules | :quit => false
+    :run(_, _) | :board | :depths => false
   }
 }
 
