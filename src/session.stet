@@ -23,7 +23,6 @@ pub type Session {
   pub readonly is_practice: Bool,
   pub readonly is_learning: Bool,
   pub readonly folding: Folding,
-  has_seen_depths: Bool = false,        // In the human's latest turn.
   pub readonly marks: List<Bool> = [],  // Whether each of the duel's guesses was right.
 }
 
@@ -153,7 +152,10 @@ fn Session.human_turn(edit self, edit state: Round) {
     show_way_out,
   ]
   claim before Session.ask_move(_, view) { view == (old state).view(:human) }
-  claim before Round.play(_, move) { last Session.ask_move returned asked and move == asked }
+  claim before Round.play(_, move) {
+    last Session.ask_move returned choice and move == choice.move
+  }
+
   claim before show_way_out(view) { view == (old state).view(:human) }
 
   // With --learn, the run isn't shown until the human has answered a question about that very run.
@@ -171,10 +173,9 @@ fn Session.human_turn(edit self, edit state: Round) {
   }
 
   view = state.view(:human)
-  @has_seen_depths = false
-  move = @ask_move(view)
+  Choice { move, has_seen_depths } = @ask_move(view)
   program = move.applied_to(view.program)
-  guess = if @is_learning and not @has_seen_depths { @ask_guess(program, move) } else { none }
+  guess = if @is_learning and not has_seen_depths { @ask_guess(program, move) } else { none }
   @play_and_show(edit state, move, Chart.of(program).predict(move.routine, move.number), guess)
   if state.toppler() is not none { show_way_out(view) }
 }
@@ -239,15 +240,19 @@ fn Session.ask_guess(edit self, program: Program, move: Move) -> Guess? {
   }
 }
 
-// This isn't given the Round, so nothing that it prints can come from the computer's hand.
-fn Session.ask_move(edit self, view: View) -> Move {
-  claim if succeeds { is_legal(view, result) }
+// The human's move, and whether `depths` showed a chart while it was being chosen.
+data Choice { move: Move, has_seen_depths: Bool }
+
+// This isn't given the Round, so nothing that it prints can come from the computer's hand. `start`
+// is the view as the turn begins, and `current`, here and below, is what's left after any erasure.
+fn Session.ask_move(edit self, start: View) -> Choice {
+  claim if succeeds { is_legal(start, result.move) }
   claim before screen.depths(_) { old @is_practice }
-  claim @has_seen_depths == (old @has_seen_depths or screen.depths called)
+  claim if succeeds { result.has_seen_depths == (screen.depths called) }
 
   // An erasure stands until it's taken back, and the board and the prompts go by what it leaves.
   claim before Session.ask_change(_, current, erasure) {
-    current == view.after(erasure)
+    current == start.after(erasure)
       and last screen.board(shown) returned _
       and shown == current
       and if erasure is some(place) {
@@ -266,18 +271,23 @@ fn Session.ask_move(edit self, view: View) -> Move {
   }
 
   claim before Session.ask_change { not (last Session.ask_run returned some(_)) }
-  claim if succeeds { last Session.ask_run returned some(move) and result == move }
+  claim if succeeds {
+    last Session.ask_run returned some(move) and result.move == move
+  }
 
   Console.print("\n{screen.human_turn_heading}")
-  var erasure: Place? = none
+  var erasure: Place? = none, has_seen_depths = false
   loop {
-    current = view.after(erasure)
+    current = start.after(erasure)
     Console.print(screen.board(current, @is_learning))
-    match @ask_change(current, erasure) {
+    match @ask_change(current, erasure, edit has_seen_depths) {
       :erase(place) => erasure = place
       :back => erasure = none
       :insert(card, place) => {
-        if @ask_run(current, erasure, card, place) is some(move) { return move }
+        if @ask_run(current, erasure, card, place, edit has_seen_depths) is some(move) {
+          return Choice { move, has_seen_depths }
+        }
+
         erasure = none
       }
     }
@@ -287,19 +297,24 @@ fn Session.ask_move(edit self, view: View) -> Move {
 // What a player may do to the program before a card has gone in.
 type Change = erase(Place) | back | insert(Card, Place)
 
-// `view` is what's left after `erasure`, which is the one that this turn has made so far, if any.
-fn Session.ask_change(edit self, view: View, erasure: Place?) -> Change {
-  claim before screen.depths(chart) { chart.program == view.program }
-  claim before screen.board(shown) { shown == view }
+// `erasure` is the one that this turn has made so far, if any.
+fn Session.ask_change(
+  edit self,
+  current: View,
+  erasure: Place?,
+  edit has_seen_depths: Bool,
+) -> Change {
+  claim before screen.depths(chart) { chart.program == current.program }
+  claim before screen.board(shown) { shown == current }
 
   // The first legal change that's typed is the one that's taken.
   claim before Session.ask_command {
-    not (last Session.ask_command returned typed and is_legal_change(view, erasure, typed))
+    not (last Session.ask_command returned typed and is_legal_change(current, erasure, typed))
   }
 
   claim if succeeds {
     last Session.ask_command returned typed
-      and is_legal_change(view, erasure, typed)
+      and is_legal_change(current, erasure, typed)
       and match result {
         :erase(place) => typed == :erase(place)
         :back => typed == :back
@@ -308,10 +323,10 @@ fn Session.ask_change(edit self, view: View, erasure: Place?) -> Change {
   }
 
   loop {
-    match @ask_command(screen.insertion_prompt(view)) {
+    match @ask_command(screen.insertion_prompt(current)) {
       :erase(_) if erasure is not none => refuse(:second_erasure)
       :erase(place) => {
-        view.check_erasure(place) catch reason {
+        current.check_erasure(place) catch reason {
           refuse(reason)
           continue
         }
@@ -319,7 +334,7 @@ fn Session.ask_change(edit self, view: View, erasure: Place?) -> Change {
         return :erase(place)
       }
       :insert(card, place) => {
-        view.check_insertion(card, place) catch reason {
+        current.check_insertion(card, place) catch reason {
           refuse(reason)
           continue
         }
@@ -328,20 +343,27 @@ fn Session.ask_change(edit self, view: View, erasure: Place?) -> Change {
       }
       :back if erasure is not none => return :back
       :run(_, _) | :back => refuse(:nothing_inserted)
-      :board => Console.print(screen.board(view, @is_learning))
-      :depths => @show_depths(view.program)
+      :board => Console.print(screen.board(current, @is_learning))
+      :depths => @show_depths(current.program, edit has_seen_depths)
     }
   }
 }
 
 // Returns none if the player takes the turn back.
-fn Session.ask_run(edit self, view: View, erasure: Place?, card: Card, place: Place) -> Move? {
-  claim before screen.depths(chart) { chart.program == view.program.with_card(card, place) }
+fn Session.ask_run(
+  edit self,
+  current: View,
+  erasure: Place?,
+  card: Card,
+  place: Place,
+  edit has_seen_depths: Bool,
+) -> Move? {
+  claim before screen.depths(chart) { chart.program == current.program.with_card(card, place) }
 
   // The first run that's typed with a number from the hand is the one that's taken.
   claim before Session.ask_command {
     not (last Session.ask_command returned :run(_, typed)
-      and view.hand.numbers.any(held => held == typed))
+      and current.hand.numbers.any(held => held == typed))
   }
 
   claim if succeeds {
@@ -354,12 +376,12 @@ fn Session.ask_run(edit self, view: View, erasure: Place?, card: Card, place: Pl
     }
   }
 
-  program = view.program.with_card(card, place)
+  program = current.program.with_card(card, place)
   Console.print(screen.listing(program))
   loop {
-    match @ask_command(screen.run_prompt(view)) {
+    match @ask_command(screen.run_prompt(current)) {
       :run(routine, typed) => {
-        number = view.check_number(typed) catch reason {
+        number = current.check_number(typed) catch reason {
           refuse(reason)
           continue
         }
@@ -370,15 +392,15 @@ fn Session.ask_run(edit self, view: View, erasure: Place?, card: Card, place: Pl
       :insert(_, _) => refuse(:second_insertion)
       :back => return none
       :board => Console.print(screen.listing(program))
-      :depths => @show_depths(program)
+      :depths => @show_depths(program, edit has_seen_depths)
     }
   }
 }
 
-fn Session.show_depths(edit self, program: Program) {
+fn Session.show_depths(self, program: Program, edit has_seen_depths: Bool) {
   if not @is_practice { return refuse(:depths_need_practice) }
 
-  @has_seen_depths = true
+  has_seen_depths = true
   Console.print(screen.depths(Chart.of(program)))
 }
 
