@@ -2,8 +2,9 @@
 import cli
 import io
 import ./fold { Folding }
+import ./prompts { Dialogue, Left }
 import ./screen
-import ./session { Left, Session }
+import ./session { Session }
 
 // A card duel against the computer: build a shared program, and run it without overflowing.
 data Options {
@@ -21,13 +22,13 @@ fn main() -> u8 {
   claim never panics except ["deep recursion"]
 
   // Each move is asked for in practice mode just if --practice was given.
-  claim before Session.ask_move(game) {
-    last cli.read<Options> returned options and game.is_practice == options.practice
+  claim before Dialogue.ask_move(dialogue) {
+    last cli.read<Options> returned options and dialogue.is_practice == options.practice
   }
 
   // Each round is played by the rules of --learn just if it was given.
   claim before Session.play_round(game) {
-    last cli.read<Options> returned options and game.is_learning == options.learn
+    last cli.read<Options> returned options and game.dialogue.is_learning == options.learn
   }
 
   // Traces are folded just if --short was given.
