@@ -5,6 +5,7 @@ import ./fold { Folding }
 import ./prompts { Dialogue, Left }
 import ./screen
 import ./session { Session }
+import ./turns
 
 // A card duel against the computer: build a shared program, and run it without overflowing.
 data Options {
@@ -32,8 +33,8 @@ fn main() -> u8 {
   }
 
   // Traces are folded just if --short was given.
-  claim before Session.play_and_show(game) {
-    last cli.read<Options> returned options and game.folding == Folding.new(options.short)
+  claim before turns.play_and_show(folding: folding) {
+    last cli.read<Options> returned options and folding == Folding.new(options.short)
   }
 
   options = cli.read<Options>("topple") catch e { return cli.report(e) }

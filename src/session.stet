@@ -1,22 +1,18 @@
-// Plays a duel with the player.
+// Runs a duel, round by round, and keeps what lasts from one round to the next.
 import io
 import random { Rng }
-import ./chart { Chart }
-import ./computer
 import ./duel { Duel, wins_needed }
 import ./fold { Folding }
-import ./machine
-import ./meaning { course_of, whole_run }
-import ./outcome { Guess, Outcome, bears_out }
-import ./program { Program }
-import ./prompts { Choice, Dialogue }
-import ./round { Move, Player, Round, View, is_legal, turns_each }
+import ./outcome { bears_out }
+import ./prompts { Dialogue }
+import ./round { Player, Round }
 import ./screen
+import ./turns { is_turn_of }
 
 pub type Session {
   rng: Rng,
   pub readonly dialogue: Dialogue,
-  pub readonly folding: Folding,
+  folding: Folding,
   pub readonly marks: List<Bool> = [],  // Whether each of the duel's guesses was right.
 }
 
@@ -26,10 +22,10 @@ pub fn Session.new(seed: u64, is_practice: Bool, is_learning: Bool, folding: Fol
 
 pub fn Session.play_duel(edit self) {
   // Every move is played and shown in one place, whose claim says what it prints.
-  claim never uses Round.play except [Session.play_and_show]
-  claim never uses screen.prediction except [Session.play_and_show]
-  claim never uses screen.run_report except [Session.play_and_show]
-  claim never uses screen.verdict except [Session.play_and_show]
+  claim never uses Round.play except [turns.play_and_show]
+  claim never uses screen.prediction except [turns.play_and_show]
+  claim never uses screen.run_report except [turns.play_and_show]
+  claim never uses screen.verdict except [turns.play_and_show]
   claim never uses Log
 
   // Only a run's report can tell whether --short was given.
@@ -62,7 +58,7 @@ pub fn Session.play_duel(edit self) {
 
 fn Session.play_round(edit self, first: Player) -> Player {
   // Until the round is over, only the turns print anything.
-  claim never uses Stdout except [Session.human_turn, Session.computer_turn, show_ending]
+  claim never uses Stdout except [turns.human_turn, turns.computer_turn, show_ending]
   claim before show_ending(state, winner) { state.first == first and state.winner() == winner }
   claim if succeeds { last show_ending(_, winner) returned _ and result == winner }
 
@@ -73,11 +69,27 @@ fn Session.play_round(edit self, first: Player) -> Player {
       return winner
     }
 
-    match state.to_move() {
-      :human => @human_turn(edit state)
-      :computer => @computer_turn(edit state)
-    }
+    @play_turn(edit state)
   }
+}
+
+fn Session.play_turn(edit self, edit state: Round) {
+  proved require is_turn_of(state, state.to_move())
+
+  // The guess that the round judged is marked as the run bore it out, and a pass isn't counted.
+  claim if fails { Round.play never called and @marks == old @marks }
+  claim if succeeds {
+    last Round.play(_, _, guess) returned played
+      and @marks
+        == old @marks + if guess is some(made) { [bears_out(played.run.outcome, made)] } else { [] }
+  }
+
+  verdict = match state.to_move() {
+    :human => turns.human_turn(edit state, edit @dialogue, @folding)
+    :computer => turns.computer_turn(edit state, edit @dialogue, @folding)
+  }
+
+  if verdict is some(given) { @marks.push(given == :right) }
 }
 
 fn show_ending(state: Round, winner: Player, is_learning: Bool) {
@@ -90,156 +102,6 @@ fn show_ending(state: Round, winner: Player, is_learning: Bool) {
   Console.print("\n{screen.round_result(state, winner, is_learning)}")
 }
 
-fn Session.computer_turn(edit self, edit state: Round) {
-  proved require is_turn_of(state, :computer)
-
-  // The computer plays what it chose from its own view, and says so.
-  claim before computer.choose(view) { view == (old state).view(:computer) }
-  claim before Round.play(_, move) { last computer.choose returned plan and move == plan.move }
-  claim never uses Stdout except [announce, Dialogue.ask_guess, Session.play_and_show]
-  claim before announce(program, move, is_listed) {
-    last computer.choose returned plan
-      and move == plan.move
-      and program == move.applied_to((old state).program)
-      and is_listed == old @dialogue.is_learning
-  }
-
-  claim before Session.play_and_show { announce.calls.size == 1 }
-  claim if succeeds { Session.play_and_show.calls.size == 1 }
-  claim if not old @dialogue.is_learning { succeeds and Dialogue.ask_guess never called }
-
-  // With --learn, the run isn't shown until the human has answered a question about that very run.
-  claim before Dialogue.ask_guess { announce called and Session.play_and_show never called }
-  claim before Session.play_and_show(_, _, move, _, guess) {
-    if old @dialogue.is_learning {
-      was_answered((old state).program, move, guess)
-    } else {
-      guess is none
-    }
-  }
-
-  plan = computer.choose(state.view(:computer))
-  program = plan.move.applied_to(state.program)
-  announce(program, plan.move, @dialogue.is_learning)
-  guess = if @dialogue.is_learning { @dialogue.ask_guess(program, plan.move) } else { none }
-  @play_and_show(edit state, plan.move, plan.predicted, guess)
-}
-
-fn announce(program: Program, move: Move, is_listed: Bool) {
-  claim io.printed()
-    == "\n--- The computer plays {screen.move_text(move)} ---\n".bytes
-      + if is_listed { "{screen.listing(program)}\n".bytes } else { [] }
-
-  Console.print("\n{screen.computer_turn_heading(move)}")
-  if is_listed { Console.print(screen.listing(program)) }
-}
-
-fn Session.human_turn(edit self, edit state: Round) {
-  proved require is_turn_of(state, :human)
-
-  // The human is asked with only the human's own view to hand, and the answer is what's played.
-  claim never uses Stdout except [
-    Dialogue.ask_move,
-    Dialogue.ask_guess,
-    Session.play_and_show,
-    show_way_out,
-  ]
-  claim before Dialogue.ask_move(_, view) { view == (old state).view(:human) }
-  claim before Round.play(_, move) {
-    last Dialogue.ask_move returned choice and move == choice.move
-  }
-
-  claim before show_way_out(view) { view == (old state).view(:human) }
-
-  // With --learn, the run isn't shown until the human has answered a question about that very run.
-  // There's no question if a chart has given the answer away.
-  claim before Dialogue.ask_guess {
-    old @dialogue.is_learning and screen.depths never called and Session.play_and_show never called
-  }
-
-  claim before Session.play_and_show(_, _, move, _, guess) {
-    if old @dialogue.is_learning and screen.depths never called {
-      was_answered((old state).program, move, guess)
-    } else {
-      guess is none
-    }
-  }
-
-  view = state.view(:human)
-  Choice { move, has_seen_depths } = @dialogue.ask_move(view)
-  program = move.applied_to(view.program)
-  guess = if @dialogue.is_learning and not has_seen_depths {
-    @dialogue.ask_guess(program, move)
-  } else {
-    none
-  }
-
-  @play_and_show(edit state, move, Chart.of(program).predict(move.routine, move.number), guess)
-  if state.toppler() is not none { show_way_out(view) }
-}
-
-fn show_way_out(view: View) {
-  proved require view.hand.cards.size > 0 and view.hand.numbers.size > 0
-  claim last computer.way_out(view) returned safe
-    and io.printed() == "{screen.way_out(safe)}\n".bytes
-
-  Console.print(screen.way_out(computer.way_out(view)))
-}
-
-fn Session.play_and_show(
-  edit self,
-  edit state: Round,
-  move: Move,
-  predicted: Outcome,
-  guess: Guess?,
-) {
-  proved require is_legal(state.view(state.to_move()), move)
-  proved require course_of(predicted)
-    == whole_run(move.applied_to(state.program), move.routine, move.number)
-  claim io.printed() == account_of(state.program, move, guess, state.stars, @folding).bytes
-
-  // The guess is the one that the round judges, and a pass isn't counted.
-  claim before Round.play(_, _, judged) { judged == guess }
-  claim last Round.play returned played
-    and @marks
-      == old @marks + if guess is some(made) { [bears_out(played.run.outcome, made)] } else { [] }
-
-  Console.print(screen.prediction(move, predicted))
-  played = state.play(move, guess) catch _ { panic("each move is checked before it's played") }
-  Console.print(screen.run_report(state.program, played.run, @folding))
-  if played.verdict is some(verdict) {
-    @marks.push(verdict == :right)
-    Console.print(screen.verdict(verdict, state.stars))
-  }
-}
-
 spec fn rounds_won(player: Player) -> Int {
   Session.play_round.calls.count(call => call.result == player)
-}
-
-// `guess` is the answer to a question about `move`, which is about to be played on `program`.
-spec fn was_answered(program: Program, move: Move, guess: Guess?) -> Bool {
-  last Dialogue.ask_guess(_, listed, asked) returned answer
-    and listed == move.applied_to(program)
-    and asked == move
-    and answer == guess
-}
-
-spec fn is_turn_of(state: Round, player: Player) -> Bool {
-  state.turns.size < 2 * turns_each
-    and state.turns.all(turn => turn.outcome.ending == :returned)
-    and (player == state.first) == (state.turns.size % 2 == 0)
-}
-
-// What's printed for a move whose card is in `program`: the true outcome as the prediction, then
-// the machine's own run, and then the verdict on any guess.
-fn account_of(program: Program, move: Move, guess: Guess?, stars: Int, folding: Folding) -> Text {
-  run = machine.run(program, move.routine, move.number)
-  verdict = if guess is some(made) {
-    "{screen.verdict(run.outcome.judge(made), stars)}\n"
-  } else {
-    ""
-  }
-
-  "{screen.prediction(move, run.outcome)}\n{screen.run_report(program, run, folding)}\n{verdict}"
 }
