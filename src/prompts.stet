@@ -89,6 +89,7 @@ fn Dialogue.ask_change(
 ) -> Change {
   claim before screen.depths(chart) { chart.program == current.program }
   claim before screen.board(shown) { shown == current }
+  claim has_seen_depths == (old has_seen_depths or screen.depths called)
 
   // The first legal change that's typed is the one that's taken.
   claim before Dialogue.ask_command {
@@ -142,6 +143,7 @@ fn Dialogue.ask_run(
   edit has_seen_depths: Bool,
 ) -> Move? {
   claim before screen.depths(chart) { chart.program == current.program.with_card(card, place) }
+  claim has_seen_depths == (old has_seen_depths or screen.depths called)
 
   // The first run that's typed with a number from the hand is the one that's taken.
   claim before Dialogue.ask_command {
