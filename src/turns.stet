@@ -5,7 +5,7 @@ import ./computer
 import ./fold { Folding }
 import ./machine
 import ./meaning { course_of, whole_run }
-import ./outcome { Guess, Outcome, Verdict }
+import ./outcome { Guess, Outcome, Verdict, bears_out }
 import ./program { Program }
 import ./prompts { Choice, Dialogue }
 import ./round { Move, Player, Round, View, is_legal, turns_each }
@@ -147,13 +147,19 @@ pub spec fn is_turn_of(state: Round, player: Player) -> Bool {
 
 // What's printed for a move whose card is in `program`: the true outcome as the prediction, then
 // the machine's own run, and then the verdict on any guess.
-fn account_of(program: Program, move: Move, guess: Guess?, stars: Int, folding: Folding) -> Text {
+spec fn account_of(
+  program: Program,
+  move: Move,
+  guess: Guess?,
+  stars: Int,
+  folding: Folding,
+) -> Text {
   run = machine.run(program, move.routine, move.number)
-  verdict = if guess is some(made) {
-    "{screen.verdict(run.outcome.judge(made), stars)}\n"
-  } else {
-    ""
-  }
-
+  verdict = if guess is some(made) { verdict_line(run.outcome, made, stars) } else { "" }
   "{screen.prediction(move, run.outcome)}\n{screen.run_report(program, run, folding)}\n{verdict}"
+}
+
+spec fn verdict_line(outcome: Outcome, guess: Guess, stars: Int) -> Text {
+  due = if bears_out(outcome, guess) { Verdict.right } else { :wrong(guess, outcome.answer()) }
+  "{screen.verdict(due, stars)}\n"
 }
