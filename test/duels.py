@@ -8,72 +8,11 @@ import os
 import re
 import subprocess
 
+import model
+from model import OTHER, Move, score_line
+
 LISTED_CARD = r"([ABC])\d+  (score|shrink \d|call [ABC])"
 MOVE = r"\w+ plays (.*?) at ([ABC])(\d+)(?:, then |\n)([ABC])[ (](\d)"
-OTHER = {"human": "computer", "computer": "human"}
-FORFEITS = {
-    "human": "The computer forfeits, so you win the round!",
-    "computer": "You forfeit, so the computer wins the round.",
-}
-
-
-class Toppled(Exception):
-    pass
-
-
-Run = collections.namedtuple("Run", "ending depth points report")
-
-
-def model(program, routine, number):
-    """Returns what a run comes to, with the report that should be printed for it."""
-    depths, scores, lines = [], [], ["  step  stack"]
-
-    def call(name, argument, chain):
-        n, frame = argument, len(chain) + 1
-
-        def step(effect, depth=frame):
-            depths.append(depth)
-            margin = f"{len(depths):6}  {'#' * depth:.<6}  {'| ' * len(chain)}"
-            lines.append(f"{margin}{name}{line} {card}: {effect}")
-
-        for line, card in enumerate(program[name], 1):
-            if len(depths) == 30:
-                reached = f"TOO LONG! The run reached depth {max(depths)}"
-                raise Toppled("run too long", f"{reached}, and isn't done after 30 steps.")
-            if card == "score":
-                scores.append(1)
-                step("+1")
-            elif card.startswith("shrink"):
-                n -= int(card[-1])
-                step(f"n = {n}")
-            elif n == 0:
-                step("skipped, as n = 0")
-            else:
-                callee = f"{card[-1]}({n})"
-                link = f"  frame {frame}: {name}({argument}) calls {callee} at {name}{line}"
-                if frame == 6:
-                    step(f"no room for {callee}")
-                    heading = "STACK OVERFLOW! This is the chain of calls:"
-                    last = f"  frame 7: {callee} doesn't fit"
-                    raise Toppled("overflow", heading, *chain, link, last)
-                step(f"enters {callee}", frame + 1)
-                call(card[-1], n, chain + [link])
-
-    try:
-        call(routine, number, [])
-    except Toppled as toppled:
-        ending, *last_lines = toppled.args
-        return Run(ending, max(depths), 0, "\n".join(lines + last_lines))
-    depth = max(depths, default=1)
-    points = depth + len(scores)
-    noun = "point" if points == 1 else "points"
-    lines.append(f"Returned: depth {depth} + {len(scores)} scored = {points} {noun}.")
-    return Run("return", depth, points, "\n".join(lines))
-
-
-def with_card(program, card, routine, line):
-    cards = program[routine]
-    return {**program, routine: cards[: line - 1] + [card] + cards[line - 1 :]}
 
 
 def listed_program(board):
@@ -85,21 +24,11 @@ def held_cards(board):
     return re.search(r"Your cards: +(.*)", board)[1].split(", ")
 
 
-def greedy_move(board):
+def greedy_lines(board):
     """Returns the two lines of the move that scores most, with no thought for traps."""
-    program = listed_program(board)
-    numbers = re.search(r"Your numbers: ([\d ]+)", board)[1].split()
-    return max(
-        (
-            model(with_card(program, card, target, line), routine, int(number)).points,
-            f"{card} at {target}{line}\n{routine} {number}\n",
-        )
-        for card in held_cards(board)
-        for target in "ABC"
-        for line in range(1, len(program[target]) + 2)
-        for routine in "ABC"
-        for number in numbers
-    )[1]
+    numbers = [int(n) for n in re.search(r"Your numbers: ([\d ]+)", board)[1].split()]
+    move = model.greedy_move(listed_program(board), held_cards(board), numbers)
+    return f"{move.insertion()}\n{move.routine} {move.number}\n"
 
 
 def play(seed):
@@ -110,7 +39,7 @@ def play(seed):
     for line in game.stdout:
         transcript += line
         if line.startswith("Insert which card"):
-            answer = greedy_move(transcript.rpartition("--- Your turn")[2])
+            answer = greedy_lines(transcript.rpartition("--- Your turn")[2])
             transcript += f"The human plays {answer}"
         elif line.startswith("Press Enter"):
             answer = "\n"
@@ -135,21 +64,16 @@ def check_board(board, program, totals, played):
 def check_post_mortem(text, program, unseen, played):
     """Checks the depths that follow a topple, and the numbers that the computer reveals."""
     for routine in "ABC":
-        runs = [model(program, routine, number) for number in range(1, 10)]
-        cells = [{"overflow": "over", "run too long": "long"}.get(r.ending, r.depth) for r in runs]
+        cells = [model.run(program, routine, number).answer() for number in range(1, 10)]
         assert f"\n  {routine}" + "".join(f"{cell:>6}" for cell in cells) + "\n" in text, text
     held = re.search(r"The computer (?:still held ([\d ]+)|had no numbers left)\.", text)[1] or ""
     left = set(unseen) - set(played)
     assert set(held.split()) < left and len(held.split()) == len(left) - 1, text
 
 
-def score_line(totals):
-    return f"you {totals['human']}, computer {totals['computer']}"
-
-
 def check_round(text, first):
     """Checks each turn and the result. Returns how the round's last run ended, and who won."""
-    program = {"A": ["shrink 1", "call B"], "B": ["shrink 1", "call C"], "C": ["shrink 1", "score"]}
+    program = model.STARTER
     totals, played, player, ending = collections.Counter(), [], first, "return"
     pieces = re.split(r"The (?=\w+ plays )", text)
     for before, turn in zip(pieces, pieces[1:]):
@@ -159,10 +83,10 @@ def check_round(text, first):
         card, target, line, routine, number = re.match(MOVE, turn).groups()
         assert number not in played, text
         played.append(number)
-        program = with_card(program, card, target, int(line))
-        ending, depth, points, report = model(program, routine, int(number))
-        said = f"{routine}({number}) will reach depth {depth} and {ending}."
-        assert f"\nThe computer predicts that {said}\n{report}\n" in turn, turn
+        move = Move(card, target, int(line), routine, int(number))
+        ending, _, points, report = run = model.run_after(program, move)
+        program = model.with_card(program, move)
+        assert f"\n{model.prediction(move, run)}\n{report}\n" in turn, turn
         assert turn.count("predicts") == 1 and turn.count("#") == report.count("#"), turn
         assert len(re.findall(r"frame \d:", turn)) == (7 if ending == "overflow" else 0), turn
         assert ("Returned: " in turn) == (ending == "return"), turn
@@ -173,15 +97,11 @@ def check_round(text, first):
 
     if ending == "return":
         assert len(played) == 8 and "Depths for" not in text and "still held" not in text, text
-        is_tie = totals["human"] == totals["computer"]
-        winner = first if is_tie else max(totals, key=totals.get)
-        who = "You win" if winner == "human" else "The computer wins"
-        note = " (a tie goes to the first player)" if is_tie else ""
-        result = f"Nobody toppled. {who} the round on points: {score_line(totals)}{note}."
+        winner, result = model.leader(totals, first), model.points_result(totals, first)
     else:
         check_post_mortem(text, program, unseen, played)
         winner = player
-        result = FORFEITS[winner]
+        result = model.FORFEITS[OTHER[winner]]
     assert f"\n{result}\n" in text and len(re.findall(r"wins? the round", text)) == 1, text
     return ending, winner
 
@@ -196,9 +116,8 @@ def check_duel(transcript):
         endings.append(ending)
         wins[winner] += 1
 
-    headline = "You win the duel!" if winner == "human" else "The computer wins the duel."
     assert wins[winner] == 2, transcript
-    assert transcript.endswith(f"\n{headline} Rounds won: {score_line(wins)}.\n"), transcript
+    assert transcript.endswith(f"\n{model.duel_result(wins)}\n"), transcript
     return endings, winner
 
 

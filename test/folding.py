@@ -10,8 +10,9 @@ import random
 import re
 import subprocess
 
+from model import CARDS, GUESSES
+
 TRACE = r"(?<=^  step  stack\n)((?: +\d+  #.*\n)*)(?=(Returned|STACK OVERFLOW|TOO LONG))"
-CARDS = ["score", "shrink 1", "shrink 2", "call A", "call B", "call C"]
 seen = collections.Counter()
 
 
@@ -44,7 +45,7 @@ def random_line(rng):
     place = f"{rng.choice('ABC')}{rng.randint(1, 4)}"
     insertion = f"{rng.choice(CARDS)} at {place}"
     run = f"{rng.choice('ABC')} {rng.randint(1, 9)}"
-    guess = rng.choice(["1", "2", "3", "4", "5", "6", "over", "long", "pass"])
+    guess = rng.choice(GUESSES + ["pass"])
     aside = rng.choice(["", "back", "board", "depths", "rules", f"erase {place}"])
     return rng.choices([insertion, run, guess, aside], [5, 5, 3, 1])[0]
 

@@ -9,29 +9,12 @@ import random
 import re
 import subprocess
 
-from duels import FORFEITS, MOVE, OTHER, held_cards, listed_program, model, score_line, with_card
+import model
+from duels import MOVE, held_cards, listed_program
+from model import GUESSES, OTHER, Move, score_line, with_card, without_card
 
 PROMPTS = ("Insert which", "Run which", "How deep", "Press Enter")
-GUESSES = ["1", "2", "3", "4", "5", "6", "over", "long"]
 seen = collections.Counter()
-
-
-def without_card(program, routine, line):
-    cards = program[routine]
-    return {**program, routine: cards[: line - 1] + cards[line:]}
-
-
-def moves(program, cards, numbers):
-    """Lists each move that doesn't erase, with the points that it earns. A topple earns none."""
-    return [
-        (model(with_card(program, card, target, line), routine, number).points,
-         (card, target, line, routine, number))
-        for card in sorted(set(cards))
-        for target in "ABC"
-        for line in range(1, len(program[target]) + 2)
-        for routine in "ABC"
-        for number in numbers
-    ]
 
 
 def check_way_out(text, program, cards, numbers, stars):
@@ -42,10 +25,10 @@ def check_way_out(text, program, cards, numbers, stars):
         if stars >= 2
     ]
     for erasure, left in choices:
-        safe = [move for points, move in moves(left, cards, numbers) if points]
+        safe = [m for m in model.legal_moves(left, cards, numbers) if not model.run_after(left, m).topples()]
         if safe:
             told = re.match(rf"You had a way out: {erasure}(.*)\.\n", text)
-            assert told and told[1] in ["{} at {}{}, then {}({})".format(*m) for m in safe], text
+            assert told and told[1] in map(str, safe), text
             seen["way out by erasing" if erasure else "way out"] += 1
             return
     assert text.startswith("You were trapped: none of your moves was safe.\n"), text
@@ -81,15 +64,15 @@ class Duel:
         place = "C3" if len(program["C"]) >= 2 else f"C{len(program['C']) + 1}"
         assert self.prompt.endswith(f": {held_cards(self.text)[0]} at {place}\n"), self.prompt
 
-    def run(self, player, routine, number, is_asked=True, last_line=None):
+    def run(self, player, move, is_asked=True, last_line=None):
         """Answers the question about a run. Returns if it toppled, and drops what's been checked."""
-        run, verdict = model(self.program, routine, number), ""
-        answer = {"overflow": "over", "run too long": "long"}.get(run.ending, str(run.depth))
+        run, verdict = model.run(self.program, move.routine, move.number), ""
+        answer = run.answer()
         if last_line:
             self.type(last_line)
         if is_asked:
             assert not re.search("predicts|#|Returned", self.text.rpartition("---")[2]), self.text
-            question = f"How deep will {routine}({number}) go? Type 1 to 6, over, long or pass.\n"
+            question = f"How deep will {move.call()} go? Type 1 to 6, over, long or pass.\n"
             assert self.prompt == question, self.prompt
             assert listed_program(self.type("board")) == self.program, self.text
             assert self.type(self.rng.choice(["back", "depths", "erase A1", "0"])) == "Guess first.\n"
@@ -100,19 +83,19 @@ class Duel:
                 self.stars += guess == answer
                 wrong = f"You guessed {guess}, but the answer was {answer}.\n"
                 verdict = f"Right! Your stars: {self.stars}.\n" if guess == answer else wrong
-        said = f"{routine}({number}) will reach depth {run.depth} and {run.ending}."
-        account = f"The computer predicts that {said}\n{run.report}\n{verdict}"
+        account = f"{model.prediction(move, run)}\n{run.report}\n{verdict}"
         assert self.text.startswith(account), (account, self.text)
         self.text = self.text[len(account) :]
         assert self.text.startswith(("\n", "You had", "You were")), self.text
         self.points[player] += run.points
-        return run.ending != "return"
+        return run.topples()
 
     def computer_turn(self):
         card, target, line, routine, number = re.search(MOVE, self.text).groups()
-        self.program = with_card(self.program, card, target, int(line))
+        move = Move(card, target, int(line), routine, int(number))
+        self.program = with_card(self.program, move)
         assert listed_program(self.text.rpartition("---")[2]) == self.program, self.text
-        return self.run("computer", routine, int(number))
+        return self.run("computer", move)
 
     def erase_at_random(self, program, stars):
         """Tries a few places, and returns the program and the stars that are left."""
@@ -142,41 +125,39 @@ class Duel:
                 assert ("Depths for" in self.type("depths")) == self.is_practice, self.text
                 has_seen_chart = self.is_practice
             if stars == self.stars or self.rng.random() < 0.8:
-                choose = self.rng.choice([max] * 5 + [self.rng.choice])
-                card, target, line, routine, number = choose(moves(program, cards, numbers))[1]
-                self.type(f"{card} at {target}{line}")
+                if self.rng.choice([True] * 5 + [False]):
+                    move = model.greedy_move(program, cards, numbers)
+                else:
+                    move = self.rng.choice(model.legal_moves(program, cards, numbers))
+                self.type(move.insertion())
                 assert self.type("erase A1") == "Erase before you insert.\n", self.text
                 if self.rng.random() < 0.8:
                     break
             self.type("back")
 
         seen["erasure"] += stars != self.stars
-        self.program, self.stars = with_card(program, card, target, line), stars
-        toppled = self.run("human", routine, number, not has_seen_chart, f"{routine} {number}")
+        self.program, self.stars = with_card(program, move), stars
+        toppled = self.run("human", move, not has_seen_chart, f"{move.routine} {move.number}")
         if toppled:
             check_way_out(self.text, *start)
         return toppled
 
     def round(self, first):
         """Plays a round, and returns its winner."""
-        self.program = {"A": ["shrink 1", "call B"], "B": ["shrink 1", "call C"], "C": ["shrink 1", "score"]}
+        self.program = model.STARTER
         self.points, self.stars = collections.Counter(), 0
         for player in [first, OTHER[first]] * 4:
             if self.human_turn() if player == "human" else self.computer_turn():
-                assert f"\n{FORFEITS[OTHER[player]]}\n" in self.text, self.text
+                assert f"\n{model.FORFEITS[player]}\n" in self.text, self.text
                 assert "stars add" not in self.text, self.text
                 return OTHER[player]
 
-        def leader():
-            return max([first, OTHER[first]], key=self.points.get)
-
-        on_runs = leader()
+        on_runs = model.leader(self.points, first)
         self.points["human"] += 2 * self.stars
-        who = "You win" if leader() == "human" else "The computer wins"
-        result = f"Nobody toppled. {who} the round on points: {score_line(self.points)}"
+        winner, result = model.leader(self.points, first), model.points_result(self.points, first)
         assert self.text.startswith(f"\nYour stars add {2 * self.stars} points.\n{result}"), self.text
-        seen["won by stars" if leader() != on_runs else "on points"] += 1
-        return leader()
+        seen["won by stars" if winner != on_runs else "on points"] += 1
+        return winner
 
     def play(self):
         wins = collections.Counter()
@@ -187,7 +168,7 @@ class Duel:
             assert self.type("erase A1") == "The round is over.\n\n", self.text
             self.type("")
         tally = f"Right guesses: {sum(self.marks)} of {len(self.marks)}."
-        assert self.text.endswith(f"Rounds won: {score_line(wins)}.\n{tally}\n"), self.text
+        assert self.text.endswith(f"{model.duel_result(wins)}\n{tally}\n"), self.text
         assert self.game.wait() == 0
 
 
