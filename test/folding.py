@@ -3,17 +3,16 @@
 
 The two duels must print just the same, once a model of the rules has folded the longer one's traces.
 """
-import collections
 import itertools
 import os
 import random
 import re
-import subprocess
 
+from game import play_through
 from model import CARDS, GUESSES
+from situations import require_seen, seen
 
 TRACE = r"(?<=^  step  stack\n)((?: +\d+  #.*\n)*)(?=(Returned|STACK OVERFLOW|TOO LONG))"
-seen = collections.Counter()
 
 
 def fold(steps):
@@ -50,18 +49,13 @@ def random_line(rng):
     return rng.choices([insertion, run, guess, aside], [5, 5, 3, 1])[0]
 
 
-def play(options, typed):
-    command = [os.environ["PROGRAM"], *options]
-    return subprocess.run(command, input=typed, capture_output=True, text=True, check=True).stdout
-
-
 for seed in range(int(os.environ.get("DUELS", 200))):
     rng = random.Random(seed)
     typed = "".join(f"{random_line(rng)}\n" for _ in range(2000))
-    options = ["--seed", str(seed)] + ["--learn"] * (seed % 2) + ["--practice"] * (seed // 2 % 2)
-    whole = play(options, typed)
-    assert "Rounds won: " in whole and "left out" not in whole, options
-    assert play(options + ["--short"], typed) == re.sub(TRACE, fold_trace, whole, flags=re.M), options
+    options = ["--learn"] * (seed % 2) + ["--practice"] * (seed // 2 % 2)
+    whole = play_through(seed, options, typed)
+    short = play_through(seed, options + ["--short"], typed)
+    assert "Rounds won: " in whole and "left out" not in whole, (seed, options)
+    assert short == re.sub(TRACE, fold_trace, whole, flags=re.M), (seed, options)
 
-print(dict(seen))
-assert len(seen) == 6, "these duels should fold runs of each ending, and to 9, 10 and 11 lines"
+require_seen("Returned", "STACK OVERFLOW", "TOO LONG", "9 lines", "10 lines", "11 lines")

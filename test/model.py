@@ -3,9 +3,11 @@
 The scripts check the game against this, so it must never share code with the game.
 """
 import collections
+import itertools
 
 STARTER = {"A": ["shrink 1", "call B"], "B": ["shrink 1", "call C"], "C": ["shrink 1", "score"]}
 CARDS = ["score", "shrink 1", "shrink 2", "call A", "call B", "call C"]
+NUMBERS = [1, 2, 3, 4, 5, 6, 7, 8, 9]
 GUESSES = ["1", "2", "3", "4", "5", "6", "over", "long"]
 OTHER = {"human": "computer", "computer": "human"}
 FORFEITS = {
@@ -117,6 +119,21 @@ def greedy_move(program, cards, numbers):
     """Returns the move that scores most, with no thought for traps."""
     moves = legal_moves(program, cards, numbers)
     return max(moves, key=lambda move: (run_after(program, move).points, move))
+
+
+def listing(program):
+    columns = [
+        [f"{name}(n):"] + [f"{name}{line}  {card}" for line, card in enumerate(cards + ["."], 1)]
+        for name, cards in program.items()
+    ]
+    rows = itertools.zip_longest(*columns, fillvalue="")
+    return "\n".join("  " + "".join(f"{cell:18}" for cell in row).rstrip() for row in rows)
+
+
+def depths(program):
+    rows = {"n": NUMBERS} | {name: [run(program, name, n).answer() for n in NUMBERS] for name in "ABC"}
+    lines = [f"  {label}" + "".join(f"{cell:>6}" for cell in cells) for label, cells in rows.items()]
+    return "\n".join(["Depths for this program:", *lines])
 
 
 def prediction(move, outcome):
