@@ -32,6 +32,9 @@ pub fn Session.play_duel(edit self) {
   claim never uses Folding.rows except [screen.run_report]
   claim never uses Folding.new
 
+  // The turns get the dialogue that has the options that were given, and no other.
+  claim never uses Dialogue.new
+
   // The players take turns to go first, and the first to win two rounds wins the duel.
   claim before Session.play_round(_, first) {
     (first == :human) == (Session.play_round.calls.size % 2 == 0)
