@@ -55,7 +55,15 @@ pub fn way_out(view: View) -> Move? {
   }
 
   if safe_move(view, none) is some(move) { return move }
-  for place in view.program.places() {
+  places = view.program.places()
+  for index, place in places {
+    // No safe turn erases at a place that has been tried.
+    invariant every move: Move {
+      if move.erasure is some(erased) and places[..index].has(erased) {
+        not (is_legal(view, move) and is_safe(view, move))
+      }
+    }
+
     view.check_erasure(place) catch _ { continue }
     if safe_move(view, place) is some(move) { return move }
   }
