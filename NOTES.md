@@ -24,7 +24,6 @@
     folded trace, each step is either shown, in its order, or counted once among those left out.
 
 ## Other rules
-- Each round has a new deal, and no cards are drawn during it.
 - A player may have no safe move, even on the second turn of a round.
 - A skipped call takes a step, and so does one that overflows. Returning takes none.
 - An overflow's depth is 6, since the seventh frame never gets onto the stack. The right guess for it
@@ -47,6 +46,7 @@ With `--learn`:
 - `erase B2` is a command only with `--learn`. Any card may go, even a routine's only one.
 - An erasure is refused for the first of these that applies: you've inserted, you've already erased
   in this turn, there's no card there, or you have fewer than 2 stars.
+- The insertion prompt's example names C3, or C's last place while erasing has left it without a C3.
 - A way out that has to erase does so at the first place that helps, going down A, then B, then C.
 
 With `--short`:
