@@ -12,14 +12,15 @@ pub type Command = erase(Place) | insert(Card, Place) | run(Routine, Int) | back
 pub fn parse(line: Str, is_learning: Bool = false) -> Reply? {
   spaced = separate(line)
   words = words_of(spaced)
+  if command_of(words, is_learning) is some(typed) { return :command(typed) }
   match words[..] {
     ["rules"] | ["help"] | ["?"] => :rules
     ["quit"] => :quit
     ["pass"] => :pass
     ["over"] => :guess(:over)
     ["long"] => :guess(:long)
-    [word] if digits(word) is some(depth) and 1 <= depth <= stack_limit => :guess(:depth(depth))
-    else => :command(try command_of(words, is_learning))
+    [word] => :guess(try depth_of(word))
+    else => none
   }
 }
 
@@ -38,6 +39,12 @@ fn command_of(words: [Str], is_learning: Bool) -> Command? {
     ["depths"] => :depths
     else => none
   }
+}
+
+// Leading zeros are much quicker to skip than to read as digits.
+fn depth_of(word: Str) -> Guess? {
+  depth = try digits(word[word.skip(0, "0")..])
+  if 1 <= depth <= stack_limit { :depth(depth) } else { none }
 }
 
 fn insertion(card: Card, routine: Str, line_number: Str) -> Command? {

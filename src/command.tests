@@ -64,6 +64,7 @@ test "a guess reads back as it's shown, whatever its capitals" {
   expect parse(" ({guess}) ".upper_ascii()) == :guess(guess)
 }
 
+expect parse("003") == :guess(:depth(3))
 expect parse("Pass") == :pass and parse("board") == :command(:board)
 expect parse("?") == :rules and parse("quit") == :quit
 
